@@ -1,0 +1,118 @@
+// The book's structure, and the reader of its text file. README.md describes that file.
+
+import unicode
+import ./problems { Problem }
+
+pub type Level = Int where 1 <= it <= 6
+
+// A note belongs to the nearest sentence before it that isn't a note.
+pub type Role = heading(Level) | body | note
+
+// Anything that the narrator reads in one take, so a heading is a sentence too.
+pub data Sentence {
+  id: Text,
+  role: Role,
+  text: Text,
+  pages: List<Text> = [],  // the print pages that start here, of which all but the last are blank
+}
+
+pub fn Sentence.is_note(self) -> Bool { @role is :note }
+
+pub data Book { title: Text, author: Text?, sentences: List<Sentence> }
+
+type Reader {
+  title: Text? = none,
+  author: Text? = none,
+  sentences: List<Sentence> = [],
+  line_by_id: Map<Text, Int> = Map(),
+  waiting_pages: List<(Text, Int)> = [],  // each page that has no sentence yet, and its line
+}
+
+fn role_for(keyword: Str) -> Role? {
+  match keyword {
+    "s" => :body
+    "note" => :note
+    else => {
+      level = try (try keyword.strip_prefix("h")).parse_digits(10)
+      :heading(try Level.of(level))
+    }
+  }
+}
+
+// Returns the first word of a trimmed text, and the rest.
+fn first_word(text: Str) -> (Str, Str) {
+  end = text.find_in(blanks) else text.size
+  (text[..end], unicode.trim(text[end..]))
+}
+
+const blanks = ascii_set(" \t")
+
+fn Reader.add_sentence(edit self, role: Role, rest: Str, line: Int) {
+  (id, text) = first_word(rest)
+  if text.is_empty() { fail problems.at(line, "expected an id and then the text") }
+  if @line_by_id.get(id) is some(earlier) {
+    fail problems.at(line, "the id \"{id}\" is already used on line {earlier}")
+  }
+
+  if role is :note and @sentences.is_empty() {
+    fail problems.at(line, "a note has to follow the sentence that it belongs to")
+  }
+
+  // A page never starts on a note, which would leave it nowhere to land with notes off.
+  pages = if role is :note { List<(Text, Int)>() } else { replace(edit @waiting_pages, []) }
+  @line_by_id[id] = line
+  @sentences.push(Sentence { id, role, text, pages: pages.map(page => page.0) })
+}
+
+fn set_once(edit field: Text?, keyword: Str, value: Str, line: Int) {
+  if field is not none { fail problems.at(line, "the book already has its {keyword}") }
+  field = value
+}
+
+fn Reader.add_line(edit self, text: Str, line: Int) {
+  if problems.has_control_character(text) {
+    fail problems.at(line, "the line has a control character")
+  }
+
+  (keyword, rest) = first_word(unicode.trim(text))
+  if keyword.is_empty() or keyword.starts_with("#") { return }
+  if role_for(keyword) is some(role) { return @add_sentence(role, rest, line) }
+
+  match keyword {
+    "title" | "author" | "page" if rest.is_empty() => {
+      fail problems.at(line, "expected something after {keyword}")
+    }
+    "title" => set_once(edit @title, keyword, rest, line)
+    "author" => set_once(edit @author, keyword, rest, line)
+    "page" => @waiting_pages.push((rest, line))
+    else => {
+      fail problems.at(line, "expected title, author, page, h1 to h6, s or note, not \"{keyword}\"")
+    }
+  }
+}
+
+pub fn parse(file: Str) -> Book {
+  var reader = Reader {}, found = List<Problem>()
+  for index, text in file.trim_prefix("\u{feff}").lines() {
+    reader.add_line(text, index + 1) catch problem { found.push(problem) }
+  }
+
+  // The checks below could be misled by a line that was refused.
+  problems.fail_if_any(found)
+
+  for (page, line) in reader.waiting_pages {
+    found.push(problems.at(line, "page {page} has no heading or sentence after it to land on"))
+  }
+
+  if reader.title is none {
+    found.push(Problem { line: none, message: "the book has no title" })
+  }
+
+  if reader.sentences.is_empty() {
+    found.push(Problem { line: none, message: "the book has no sentences" })
+  }
+
+  problems.fail_if_any(found)
+  title = reader.title else panic("a missing title was refused above")
+  Book { title, author: reader.author, sentences: reader.sentences }
+}

@@ -1,0 +1,57 @@
+import ./helpers { mistakes }
+
+fn mistakes_in(file: Str) -> List<Text> {
+  mistakes(() => { _ = parse(file) })
+}
+
+test "reads headings, sentences, notes and pages" {
+  file = """
+    # A comment.
+    title Röda rummet
+    author August Strindberg
+
+    page iv
+    page 5
+    h1 k1 Första kapitlet
+    s  a1 Det var en  afton.
+      note n1 I maj.
+    """
+
+  expect parse(file) == Book {
+    title: "Röda rummet",
+    author: "August Strindberg",
+    sentences: [
+      Sentence { id: "k1", role: :heading(1), text: "Första kapitlet", pages: ["iv", "5"] },
+      Sentence { id: "a1", role: :body, text: "Det var en  afton." },
+      Sentence { id: "n1", role: :note, text: "I maj." },
+    ],
+  }
+}
+
+test "accepts a byte-order mark, CR LF and tabs" {
+  expect parse("\u{feff}title\tT\r\ns\ta\tHej.\r\n") == parse("title T\ns a Hej.")
+}
+
+test "a page that turns during a note starts at the next sentence" {
+  book = parse("title T\ns a A.\nnote n1 N.\npage 2\nnote n2 O.\ns b B.")
+  expect book.sentences.map(sentence => sentence.pages.join(",")) == ["", "", "", "2"]
+}
+
+test "reports every bad line" {
+  file = "title T\nnote n N.\ns a A.\nh2 a B.\ns b\nh7 c C.\npage\ntitle U\ns d D\rE."
+  expect mistakes_in(file) == [
+    "2: a note has to follow the sentence that it belongs to",
+    "4: the id \"a\" is already used on line 3",
+    "5: expected an id and then the text",
+    "6: expected title, author, page, h1 to h6, s or note, not \"h7\"",
+    "7: expected something after page",
+    "8: the book already has its title",
+    "9: the line has a control character",
+  ]
+}
+
+test "refuses an empty book, and a page with nothing to land on" {
+  expect mistakes_in("") == ["the book has no title", "the book has no sentences"]
+  expect mistakes_in("title T\ns a A.\npage 2\nnote n N.")
+    == ["3: page 2 has no heading or sentence after it to land on"]
+}
