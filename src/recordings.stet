@@ -1,0 +1,49 @@
+// The audio files, which are known only by name and length. All times are in milliseconds.
+
+import ./problems { Problem }
+import ./sheet
+
+// The largest number that every JSON reader holds exactly.
+const max_total_ms = (1 << 53) - 1
+
+// A stretch of one recording. It includes `start` and not `end`.
+pub data Clip { recording: Text, start: Int, end: Int } where 0 <= start < end
+
+pub fn Clip.length(self) -> Int { @end - @start }
+
+pub type Recordings { lengths: Map<Text, Int> }
+
+pub fn Recordings.length_of(self, name: Str) -> Int? { @lengths.get(name) }
+
+// Leaving out "./a.wav" and the like gives each file one name, which the check for overlapping
+// takes relies on.
+fn is_plain_path(name: Str) -> Bool {
+  not problems.has_control_character(name)
+    and name.split('/').all(part => part is not "" | "." | "..")
+}
+
+pub fn parse(file: Str) -> Recordings {
+  var lengths = Map<Text, Int>(), total = 0, found = List<Problem>()
+  for row in sheet.rows(file, ["recording", "length_ms"]) {
+    [name, length_cell] = row.cells else panic("a row has a cell for each column")
+    {
+      if not is_plain_path(name) {
+        fail row.problem("expected the path of a file inside the audio folder, such as day1/a.wav")
+      }
+
+      if lengths.has(name) { fail row.problem("the recording \"{name}\" is listed twice") }
+      length = row.whole_number("length_ms", length_cell)
+      if length > max_total_ms - total {
+        fail row.problem("the recordings add up to more than {max_total_ms} ms")
+      }
+
+      total += length
+      lengths[name] = length
+    } catch problem {
+      found.push(problem)
+    }
+  }
+
+  problems.fail_if_any(found)
+  Recordings { lengths }
+}

@@ -1,0 +1,38 @@
+import ./helpers { mistakes }
+
+fn mistakes_in(file: Str) -> List<Text> {
+  mistakes(() => { _ = parse(file) })
+}
+
+test "reads each recording's length" {
+  recordings = parse("recording,length_ms\na.wav,1500\ndag 2/ö.wav,7\n")
+  expect recordings.length_of("a.wav") == 1500
+  expect recordings.length_of("dag 2/ö.wav") == 7
+  expect recordings.length_of("b.wav") is none
+}
+
+test "reads a sheet that a Swedish spreadsheet saved" {
+  recordings = parse("\u{feff}Length_ms;Studio; Recording\r\n1500;A, B; a.wav \r\n;;\r\n")
+  expect recordings.length_of("a.wav") == 1500
+}
+
+test "reports every bad row" {
+  expect mistakes_in("recording,length_ms\na,1\na,2\nb,1.5\nc,-1\nd,9007199254740991\n") == [
+    "3: the recording \"a\" is listed twice",
+    "4: length_ms has to be a whole number, not \"1.5\"",
+    "5: length_ms has to be a whole number, not \"-1\"",
+    "6: the recordings add up to more than 9007199254740991 ms",
+  ]
+}
+
+test "a name has to be a plain path inside the audio folder" {
+  name = each("", "/a.wav", "./a.wav", "../a.wav", "x//a.wav", "\"a\nb.wav\"")
+  expect mistakes_in("recording,length_ms\n{name},1\n")
+    == ["2: expected the path of a file inside the audio folder, such as day1/a.wav"]
+}
+
+test "reports a missing column and broken CSV" {
+  expect mistakes_in("recording,seconds\n") == ["no column is named length_ms"]
+  expect mistakes_in("") == ["no column is named recording", "no column is named length_ms"]
+  expect mistakes_in("recording,length_ms\n\"a,1\n") == ["2: a quote isn't closed"]
+}
