@@ -1,0 +1,102 @@
+// Chooses the take that each sentence plays.
+
+import ./book { Book, Sentence }
+import ./problems { Problem }
+import ./recordings { Clip }
+import ./timing_log { Take }
+
+// A sentence and its audio. `clip` is none until the sentence has an approved take.
+pub data Reading { sentence: Sentence, clip: Clip? }
+
+// Whether `clip` is what the sentence at `position` should play.
+pub spec fn is_latest_approved(clip: Clip?, position: Int, takes: [Take]) -> Bool {
+  if clip is none {
+    return every logged in takes { logged.sentence != position or logged.status != :approved }
+  }
+
+  any chosen in takes {
+    clip == chosen.clip
+      and chosen.sentence == position
+      and chosen.status == :approved
+      and every other in takes {
+        if other.sentence == position and other.status == :approved {
+          other.number <= chosen.number
+        }
+      }
+  }
+}
+
+// Returns the take for each sentence, by its position in the book.
+fn latest_approved(takes: [Take], sentence_count: Size) -> List<Take?> {
+  require takes.all(logged => logged.sentence < sentence_count)
+
+  claim result.size == sentence_count
+  claim are_latest_approved(result, takes)
+
+  var chosen = List<Take?>.filled(sentence_count, none)
+  for at, logged in takes {
+    invariant chosen.size == sentence_count
+    invariant are_latest_approved(chosen, takes[..at])
+
+    if logged.status is not :approved { continue }
+    if chosen[logged.sentence] is some(best) and best.number >= logged.number { continue }
+    chosen[logged.sentence] = logged
+  }
+
+  chosen
+}
+
+spec fn are_latest_approved(chosen: [Take?], takes: [Take]) -> Bool {
+  (every position, choice in chosen {
+    if choice is some(best) {
+      takes.has(best) and best.sentence == position and best.status == :approved
+    }
+  })
+    and every logged in takes {
+      if logged.status == :approved {
+        logged.sentence < chosen.size
+          and chosen[logged.sentence] is some(best)
+          and logged.number <= best.number
+      }
+    }
+}
+
+// Audio that two sentences share would be heard twice. Among takes sorted by their starts, any
+// overlap shows between some two neighbors.
+fn overlaps(book: Book, chosen: [Take]) -> List<Problem> {
+  in_order = chosen.sorted_by(each_take => (each_take.clip.recording[..], each_take.clip.start))
+  var found = List<Problem>()
+  for at in 1..in_order.size {
+    earlier = in_order[at - 1]
+    later = in_order[at]
+    if earlier.clip.recording == later.clip.recording and later.clip.start < earlier.clip.end {
+      id = book.sentences[later.sentence].id
+      other_id = book.sentences[earlier.sentence].id
+      found.push(
+        problems.at(
+          later.line,
+          "the take of \"{id}\" overlaps that of \"{other_id}\", on line {earlier.line}",
+        )
+      )
+    }
+  }
+
+  found
+}
+
+// Returns every sentence of the book with its audio. Fails if two chosen takes overlap.
+pub fn select(book: Book, takes: [Take]) -> List<Reading> {
+  require takes.all(logged => logged.sentence < book.sentences.size)
+
+  claim if succeeds { result.map(reading => reading.sentence) == book.sentences }
+  claim if succeeds {
+    every position, reading in result { is_latest_approved(reading.clip, position, takes) }
+  }
+
+  chosen = latest_approved(takes, book.sentences.size)
+  problems.fail_if_any(overlaps(book, chosen.filter_map(choice => choice)))
+  List.filled_by(book.sentences.size, position => Reading {
+    sentence: book.sentences[position],
+    clip: chosen[position]?.clip,
+  })
+}
