@@ -1,0 +1,18 @@
+// Writes a playlist as M3U, with VLC's options for the part of each recording to play.
+
+import ./playlist { Playlist }
+
+type Seconds = Decimal(3)
+
+// `audio_folder` is the path from the playlist to the recordings.
+pub fn text(list: Playlist, title: Str, audio_folder: Str) -> Text {
+  var file = "#EXTM3U\n#PLAYLIST:{title}\n"
+  for clip in list.clips {
+    file.add("#EXTINF:{Seconds.units(clip.length())},{title}\n")
+    file.add("#EXTVLCOPT:start-time={Seconds.units(clip.start)}\n")
+    file.add("#EXTVLCOPT:stop-time={Seconds.units(clip.end)}\n")
+    file.add("{audio_folder.trim_suffix("/")}/{clip.recording}\n")
+  }
+
+  file
+}
