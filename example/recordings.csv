@@ -1,0 +1,3 @@
+recording,length_ms
+dag1.wav,40000
+omtag.wav,9000

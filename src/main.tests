@@ -1,0 +1,124 @@
+// These tests run the real main on a simulated machine.
+import server/scenarios {
+  CommandResult, check_all_or_nothing, check_concurrent, read_file, run_command, write_file,
+}
+
+const example_book: [u8] = embed "../example/book.txt"
+const example_recordings: [u8] = embed "../example/recordings.csv"
+const example_log: [u8] = embed "../example/log.csv"
+const inputs = "book.txt recordings.csv log.csv"
+const log_header = "sentence,take,recording,start_ms,end_ms,status\n"
+
+fn with_example(scene: fn()) {
+  files: [(Str, [u8])] = [
+    ("book.txt", example_book),
+    ("recordings.csv", example_recordings),
+    ("log.csv", example_log),
+    ("audio/dag1.wav", "sound"),
+  ]
+
+  scenarios.run(main, autostart: false, files: files, scene)
+}
+
+// Returns a playlist's clips, each as "START STOP PATH".
+fn clips_in(path: Str) -> List<Text> {
+  lines = (read_file(path) else panic("no playlist")).lines().map(line => "{line}")
+  lines[2..].chunks(4).map(entry => {
+    "{entry[1].trim_prefix("#EXTVLCOPT:start-time=")} {entry[2].trim_prefix("#EXTVLCOPT:stop-time=")} {entry[3]}"
+  })
+}
+
+test "writes each volume's playlists" with scenarios {
+  with_example(() => {
+    expect run_command("{inputs} --out out --volume-length 20s --audio ../audio").exit_code == 0
+    expect clips_in("out/volume-01.full.m3u8") == ["0.500 16.905 ../audio/dag1.wav"]
+    expect clips_in("out/volume-01.no-notes.m3u8")
+      == ["0.500 10.020 ../audio/dag1.wav", "14.400 16.905 ../audio/dag1.wav"]
+    expect clips_in("out/volume-02.full.m3u8") == [
+      "18.000 19.200 ../audio/dag1.wav",
+      "1.000 3.940 ../audio/omtag.wav",
+      "22.000 23.350 ../audio/dag1.wav",
+      "26.000 32.600 ../audio/dag1.wav",
+    ]
+  })
+}
+
+test "a second run leaves none of the first one's volumes" with scenarios {
+  with_example(() => {
+    expect run_command("{inputs} --out out --volume-length 20s").exit_code == 0
+    expect run_command("{inputs} --out out").exit_code == 0
+    expect clips_in("out/volume-01.full.m3u8").size == 5
+    expect read_file("out/volume-02.full.m3u8") is none
+  })
+}
+
+test "bad input names its file and line, and leaves the old output" with scenarios {
+  with_example(() => {
+    expect run_command("{inputs} --out out").exit_code == 0
+    before = read_file("out/volume-01.full.m3u8")
+    expect run_command("{inputs} --out out --volume-length 8s") == CommandResult {
+      exit_code: 2,
+      stderr: "booknav: \"k1-2\", with any notes, is longer than a volume of 8s\n",
+    }
+
+    write_file("log.csv", "{log_header}x,1,dag1.wav,0,1,approved\nk1,1,y,0,1,approved\n")
+    expect run_command("{inputs} --out out") == CommandResult {
+      exit_code: 2,
+      stderr: "log.csv:2: the book has no sentence \"x\"\nlog.csv:3: no recording is named \"y\"\n",
+    }
+
+    write_file("recordings.csv", "recording\n")
+    expect run_command("{inputs} --out out")
+      == CommandResult { exit_code: 2, stderr: "recordings.csv: no column is named length_ms\n" }
+    expect run_command("none recordings.csv log.csv --out out")
+      == CommandResult { exit_code: 2, stderr: "none: no such file or folder\n" }
+    expect read_file("out/volume-01.full.m3u8") == before
+  })
+}
+
+test "refuses bad options" with scenarios {
+  with_example(() => {
+    for options in [
+      "",
+      "--out out --volume-length 0s",
+      "--out out --audio #1",
+      "--out out --audio=",
+    ] {
+      expect run_command("{inputs} {options}").exit_code == 2
+    }
+  })
+}
+
+test "never replaces a folder that holds audio or an input" with scenarios {
+  with_example(() => {
+    expect run_command("{inputs} --out audio") == CommandResult {
+      exit_code: 3,
+      stderr: "booknav: can't save audio: it holds dag1.wav, which booknav didn't write\n",
+    }
+
+    expect read_file("audio/dag1.wav") == "sound"
+
+    expect run_command("{inputs} --out out").exit_code == 0
+    write_file("out/volume-01.full.m3u8", example_log)
+    expect run_command("book.txt recordings.csv out/volume-01.full.m3u8 --out out")
+      == CommandResult {
+        exit_code: 3,
+        stderr: "booknav: can't save out: it holds the input out/volume-01.full.m3u8\n",
+      }
+  })
+}
+
+test "whatever fails, the output is all old or all new" with scenarios {
+  with_example(() => {
+    expect run_command("{inputs} --out out --volume-length 20s").exit_code == 0
+    check_all_or_nothing("{inputs} --out out")
+  })
+}
+
+test "two runs at once act as if one ran after the other" with scenarios {
+  with_example(() => {
+    check_concurrent("{inputs} --out out --volume-length 20s", "{inputs} --out out", busy: [
+      "it's busy",
+    ])
+  })
+}
