@@ -1,5 +1,6 @@
 // Joins the sentences' clips into a playlist, and finds where each sentence starts in it.
 
+import json { Json }
 import ./recordings { Clip }
 import ./selection { Reading }
 
@@ -11,6 +12,8 @@ pub table Version | label: Str {
 // Where a sentence starts, for a player that counts from the start of the playlist, and for one
 // that picks a clip and seeks in its recording.
 pub data Cue { playlist_ms: Int, clip_index: Size, recording_ms: Int }
+
+pub Cue is Json
 
 // `cues` has an item for each reading, which is none if that reading isn't played.
 pub data Playlist { clips: List<Clip>, cues: List<Cue?>, length: Int }
