@@ -1,4 +1,5 @@
 // These tests run the real main on a simulated machine.
+import json
 import server/scenarios {
   CommandResult, check_all_or_nothing, check_concurrent, read_file, run_command, write_file,
 }
@@ -40,6 +41,46 @@ test "writes each volume's playlists" with scenarios {
       "22.000 23.350 ../audio/dag1.wav",
       "26.000 32.600 ../audio/dag1.wav",
     ]
+  })
+}
+
+fn json_at(path: Str, member: Str) -> Text {
+  file = json.parse(read_file(path) else panic("no such file"))
+  json.encode(file.at(member).decode<json.Tree>())
+}
+
+test "page 6 starts earlier with notes off, at the same place in the recording" with scenarios {
+  with_example(() => {
+    expect run_command("{inputs} --out out --volume-length 20s").exit_code == 0
+    expect json_at("out/volume-01.full.json", "pages").ends_with(
+      `{"label":"6","sentence":"k1-3","start":{"playlist_ms":13900,"clip_index":0,"recording_ms":14400}}]`
+    )
+    expect json_at("out/volume-01.no-notes.json", "pages").ends_with(
+      `{"label":"6","sentence":"k1-3","start":{"playlist_ms":9520,"clip_index":1,"recording_ms":14400}}]`
+    )
+  })
+}
+
+test "the contents say which volume has each heading and page" with scenarios {
+  with_example(() => {
+    expect run_command("{inputs} --out out --volume-length 20s").exit_code == 0
+    expect json_at("out/contents.json", "volumes")
+      == [
+        `[{"number":1,"full_ms":16405,"no_notes_ms":12025}`,
+        `{"number":2,"full_ms":12090,"no_notes_ms":8615}]`,
+      ].join(",")
+    expect json_at("out/contents.json", "headings")
+      == [
+        `[{"label":"Överfarten","sentence":"k1","level":1,"volume":1}`,
+        `{"label":"Ön","sentence":"k2","level":1,"volume":2}`,
+        `{"label":"Tornet","sentence":"k2a","level":2,"volume":2}]`,
+      ].join(",")
+    expect json_at("out/contents.json", "pages")
+      == [
+        `[{"label":"5","sentence":"k1","volume":1}`,
+        `{"label":"6","sentence":"k1-3","volume":1}`,
+        `{"label":"7","sentence":"k2","volume":2}]`,
+      ].join(",")
   })
 }
 

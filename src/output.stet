@@ -1,31 +1,51 @@
 // The files that the command writes, by name.
 
+import json
+import ./contents
 import ./edition { Edition }
 import ./m3u
+import ./navigation
 import ./playlist { Version }
 
 pub data File { name: Text, contents: Text }
 
-fn volume_file(number: Int, version: Version, extension: Str) -> Text {
-  "volume-{number.zero_pad(2)}.{version.label}.{extension}"
+const contents_file = "contents.json"
+
+fn playlist_file(number: Int, version: Version) -> Text {
+  "volume-{number.zero_pad(2)}.{version.label}.m3u8"
+}
+
+fn navigation_file(number: Int, version: Version) -> Text {
+  "volume-{number.zero_pad(2)}.{version.label}.json"
 }
 
 // Whether the command could have written a file with this name.
 pub fn is_own_name(name: Str) -> Bool {
+  if name == contents_file { return true }
   number = name.trim_prefix("volume-").cut('.').0.parse_digits(10) else return false
-  Version.all.any(version => name == volume_file(number, version, "m3u8"))
+  Version.all.any(
+    version => name == playlist_file(number, version) or name == navigation_file(number, version)
+  )
+}
+
+fn json_file(name: Str, encoded: Str) -> File {
+  File { name, contents: json.pretty(encoded) + "\n" }
 }
 
 pub fn files(book: Edition, audio_folder: Str) -> List<File> {
-  var all = List<File>()
+  var all: List<File> = [json_file(contents_file, contents.encode(book))]
   for index, volume in book.volumes {
     number = index + 1
     title = "{book.title} ({number}/{book.volumes.size})"
     for version in Version.all {
+      list = volume.playlist(version)
+      points = navigation.build(volume.readings, list, version)
       all.push(File {
-        name: volume_file(number, version, "m3u8"),
-        contents: m3u.text(volume.playlist(version), title, audio_folder),
+        name: playlist_file(number, version),
+        contents: m3u.text(list, title, audio_folder),
       })
+
+      all.push(json_file(navigation_file(number, version), json.encode(points)))
     }
   }
 

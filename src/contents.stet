@@ -1,0 +1,48 @@
+// The table of contents, which says which volume has each heading and page.
+
+import json { Json }
+import ./edition { Edition }
+
+data VolumeEntry { number: Int, full_ms: Int, no_notes_ms: Int }
+data Heading { label: Text, sentence: Text, level: Int, volume: Int }
+data Page { label: Text, sentence: Text, volume: Int }
+
+data Contents {
+  title: Text,
+  author: Text?,
+  volumes: List<VolumeEntry> = [],
+  headings: List<Heading> = [],
+  pages: List<Page> = [],
+}
+
+Contents is Json
+
+pub fn encode(book: Edition) -> Text {
+  var contents = Contents { title: book.title, author: book.author }
+  for index, volume in book.volumes {
+    number = index + 1
+    contents.volumes.push(VolumeEntry {
+      number,
+      full_ms: volume.full.length,
+      no_notes_ms: volume.no_notes.length,
+    })
+
+    for reading in volume.readings {
+      sentence = reading.sentence
+      if sentence.role is :heading(level) {
+        contents.headings.push(Heading {
+          label: sentence.text,
+          sentence: sentence.id,
+          level,
+          volume: number,
+        })
+      }
+
+      for page in sentence.pages {
+        contents.pages.push(Page { label: page, sentence: sentence.id, volume: number })
+      }
+    }
+  }
+
+  json.encode(contents)
+}
