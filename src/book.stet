@@ -93,7 +93,7 @@ fn Reader.add_line(edit self, text: Str, line: Int) {
 
 pub fn parse(file: Str) -> Book {
   var reader = Reader {}, found = List<Problem>()
-  for index, text in file.trim_prefix("\u{feff}").lines() {
+  for index, text in file.lines() {
     reader.add_line(text, index + 1) catch problem { found.push(problem) }
   }
 

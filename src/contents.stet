@@ -10,6 +10,7 @@ data Page { label: Text, sentence: Text, volume: Int }
 data Contents {
   title: Text,
   author: Text?,
+  is_complete: Bool,
   volumes: List<VolumeEntry> = [],
   headings: List<Heading> = [],
   pages: List<Page> = [],
@@ -17,8 +18,8 @@ data Contents {
 
 Contents is Json
 
-pub fn encode(book: Edition) -> Text {
-  var contents = Contents { title: book.title, author: book.author }
+pub fn encode(book: Edition, is_complete: Bool) -> Text {
+  var contents = Contents { title: book.title, author: book.author, is_complete }
   for index, volume in book.volumes {
     number = index + 1
     contents.volumes.push(VolumeEntry {

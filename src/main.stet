@@ -14,6 +14,7 @@ import ./problems { Problems }
 import ./recordings
 import ./selection
 import ./timing_log
+import ./to_record
 import ./volumes
 
 // Writes a talking book's playlists and navigation from its text and the narrator's timings.
@@ -45,6 +46,7 @@ fn starts_playlist_line(path: Str) -> Bool {
     and not problems.has_control_character(path)
 }
 
+const exit_draft: u8 = 1
 const exit_bad_input: u8 = 2
 const exit_not_saved: u8 = 3
 
@@ -64,7 +66,7 @@ fn read_input(file: cli.File) -> Text {
   io.read_text(file.path()) catch e { fail BadInput { lines: [e.unquoted()] } }
 }
 
-fn load(options: Options) -> Edition {
+fn load(options: Options) -> (Edition, List<to_record.Item>) {
   text = book.parse(read_input(options.book)) catch Problems(found) {
     fail bad_input(options.book, found)
   }
@@ -73,14 +75,16 @@ fn load(options: Options) -> Edition {
     fail bad_input(options.recordings, found)
   }
 
-  readings = selection.select(
-    text,
-    timing_log.parse(read_input(options.log), text, lengths),
-  ) catch Problems(found) {
+  takes = timing_log.parse(read_input(options.log), text, lengths) catch Problems(found) {
     fail bad_input(options.log, found)
   }
 
-  edition.assemble(text, readings, options.volume_length.ms()) catch volumes.TooLong(long) {
+  readings = selection.select(text, takes) catch found { fail bad_input(options.log, found) }
+  assembled = edition.assemble(
+    text,
+    readings,
+    options.volume_length.ms(),
+  ) catch volumes.TooLong(long) {
     id = text.sentences[long.position].id
     fail BadInput {
       lines: [
@@ -88,6 +92,8 @@ fn load(options: Options) -> Edition {
       ],
     }
   }
+
+  (assembled, to_record.list(readings, takes))
 }
 
 fn save(options: Options, files: [output.File]) {
@@ -104,14 +110,18 @@ fn save(options: Options, files: [output.File]) {
 
 fn main() -> u8 {
   options = cli.read<Options>("booknav") catch e { return cli.report(e) }
-  finished = load(options) catch bad {
+  (assembled, unrecorded) = load(options) catch bad {
     for line in bad.lines { Log.line(system.unquoted_line(line)) }
     return exit_bad_input
   }
 
-  save(options, output.files(finished, options.audio)) catch e {
+  save(options, output.files(assembled, unrecorded, options.audio)) catch e {
     return io.report(exit_not_saved, "booknav: can't save {options.out}: {e}")
   }
 
-  0
+  if unrecorded.is_empty() { return 0 }
+  io.print_error(
+    "booknav: this is a draft, with {unrecorded.size.with_noun("sentence", "sentences")} still to record (see {output.to_record_file})"
+  )
+  exit_draft
 }

@@ -84,6 +84,26 @@ test "the contents say which volume has each heading and page" with scenarios {
   })
 }
 
+test "a book with a sentence still to record is a draft" with scenarios {
+  with_example(() => {
+    header = "\u{feff}sentence;kind;reason;page;heading;text\r\n"
+    write_file("log.csv", example_log.utf8_lossy().replace("29125,approved", "29125,pending"))
+    expect run_command("{inputs} --out out") == CommandResult {
+      exit_code: 1,
+      stderr: "booknav: this is a draft, with 1 sentence still to record (see to-record.csv)\n",
+    }
+
+    expect json_at("out/contents.json", "is_complete") == "false"
+    expect read_file("out/to-record.csv")
+      == "{header}k2-2;sentence;awaiting approval;7;Tornet;Trappan hade nittiotvå steg.\r\n"
+
+    write_file("log.csv", example_log)
+    expect run_command("{inputs} --out out").exit_code == 0
+    expect json_at("out/contents.json", "is_complete") == "true"
+    expect read_file("out/to-record.csv") == header
+  })
+}
+
 test "a second run leaves none of the first one's volumes" with scenarios {
   with_example(() => {
     expect run_command("{inputs} --out out --volume-length 20s").exit_code == 0
