@@ -13,6 +13,7 @@ import ./output
 import ./problems { Problems }
 import ./recordings
 import ./selection
+import ./summary
 import ./timing_log
 import ./to_record
 import ./volumes
@@ -119,7 +120,9 @@ fn main() -> u8 {
     return io.report(exit_not_saved, "booknav: can't save {options.out}: {e}")
   }
 
+  Console.print(summary.text(assembled).trim_end())
   if unrecorded.is_empty() { return 0 }
+
   io.print_error(
     "booknav: this is a draft, with {unrecorded.size.with_noun("sentence", "sentences")} still to record (see {output.to_record_file})"
   )

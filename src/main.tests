@@ -90,6 +90,7 @@ test "a book with a sentence still to record is a draft" with scenarios {
     write_file("log.csv", example_log.utf8_lossy().replace("29125,approved", "29125,pending"))
     expect run_command("{inputs} --out out") == CommandResult {
       exit_code: 1,
+      stdout: "volume         full     no notes  starts at\n     1  0:00:25.370  0:00:17.515  Överfarten\n",
       stderr: "booknav: this is a draft, with 1 sentence still to record (see to-record.csv)\n",
     }
 
@@ -101,6 +102,19 @@ test "a book with a sentence still to record is a draft" with scenarios {
     expect run_command("{inputs} --out out").exit_code == 0
     expect json_at("out/contents.json", "is_complete") == "true"
     expect read_file("out/to-record.csv") == header
+  })
+}
+
+test "prints the volumes, and points out one that starts inside a section" with scenarios {
+  with_example(() => {
+    expect run_command("{inputs} --out out --volume-length 15s") == CommandResult {
+      stdout: """
+        volume         full     no notes  starts at
+             1  0:00:13.900  0:00:09.520  Överfarten
+             2  0:00:14.595  0:00:11.120  sentence k1-3 (not a heading)
+
+        """,
+    }
   })
 }
 

@@ -1,0 +1,28 @@
+// The table that shows a producer where the volumes were divided.
+
+import unicode
+import ./book { Sentence }
+import ./edition { Edition }
+
+fn clock_time(ms: Int) -> Text {
+  seconds = ms / 1000
+  "{seconds / 3600}:{(seconds / 60 % 60).zero_pad(2)}:{(seconds % 60).zero_pad(2)}.{(ms % 1000).zero_pad(3)}"
+}
+
+fn opening(first: Sentence) -> Text {
+  if first.role is :heading(_) { first.text } else { "sentence {first.id} (not a heading)" }
+}
+
+pub fn text(assembled: Edition) -> Text {
+  var rows: List<List<Text>> = [["volume", "full", "no notes", "starts at"]]
+  for index, volume in assembled.volumes {
+    rows.push([
+      "{index + 1}",
+      clock_time(volume.full.length),
+      clock_time(volume.no_notes.length),
+      opening(volume.readings[0].sentence),
+    ])
+  }
+
+  unicode.format_table(rows, [:right, :right, :right])
+}
