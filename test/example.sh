@@ -1,0 +1,27 @@
+#!/bin/sh
+# Runs README.md's example through the built program, with real files and a pipe.
+set -eu
+umask 022
+cp "$(dirname "$0")"/../example/* .
+echo sound > dag1.wav
+
+"$PROGRAM" book.txt recordings.csv log.csv --out fyren --volume-length 20s > printed
+diff - printed <<END
+volume         full     no notes  starts at
+     1  0:00:16.405  0:00:12.025  Överfarten
+     2  0:00:12.090  0:00:08.615  Ön
+END
+
+# A playlist finds the audio from its own folder, and other users can read it.
+test -f "fyren/$(tail -n 1 fyren/volume-01.full.m3u8)"
+ls -l fyren/contents.json | grep -q '^-rw-r--r--'
+
+# An input can be a pipe.
+cat log.csv | "$PROGRAM" book.txt recordings.csv /dev/stdin --out piped --volume-length 20s > printed
+diff -r fyren piped
+
+# The folder that holds the audio is never replaced.
+code=0
+"$PROGRAM" book.txt recordings.csv log.csv --out "$PWD" 2> errors || code=$?
+test "$code" = 3
+echo sound | diff - dag1.wav

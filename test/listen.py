@@ -1,0 +1,151 @@
+#!/usr/bin/env python3
+"""Runs the built program on generated books, and follows its files as a player would.
+
+Each recording is a row of made-up milliseconds, so what a playlist plays can be compared with what
+the narrator read. Nothing here comes from the program's code.
+"""
+import csv
+import json
+import os
+import random
+import subprocess
+from dataclasses import dataclass
+
+
+@dataclass
+class Sentence:
+    id: str
+    kind: str
+    text: str
+    pages: list
+    take: tuple = None  # the latest approved one, as (recording, start, end)
+
+
+def generate(rng, size, chance_of_draft):
+    """Writes the three inputs, and returns the book's sentences."""
+    book, lines, page = [], ["title Prov"], 0
+    for number in range(size):
+        kind = rng.choice(["h1", "h2", "h3"] + ["s"] * 8 + ["note"] * (3 if book else 0))
+        pages = []
+        while kind != "note" and rng.random() < 0.2:
+            page += 1
+            pages.append(str(page))
+            lines.append(f"page {page}")
+        book.append(Sentence(f"m{number}", kind, f'Här är "{number}"; <&> \\ slut.', pages))
+        lines.append(f"{kind} {book[-1].id} {book[-1].text}")
+
+    lengths, log = {"dag 1.wav": 0, "omtag/å.wav": 0}, []
+    for sentence in book:
+        statuses = rng.choices(["approved", "pending", "rejected"], k=rng.choice([0, 0, 0, 1, 3]))
+        if rng.random() >= chance_of_draft:
+            statuses.insert(rng.randint(0, len(statuses)), "approved")
+        for number, status in enumerate(statuses, 8):
+            [recording] = rng.choices(list(lengths), [5, 1])
+            start = lengths[recording] + rng.choice([0, 0, 0, 1, 700])
+            end = lengths[recording] = start + rng.randint(1, 9)
+            log.append([sentence.id, number, recording, start, end, status])
+            if status == "approved":
+                sentence.take = (recording, start, end)
+    rng.shuffle(log)
+
+    with open("book.txt", "w", encoding="utf-8") as file:
+        file.write("\n".join(lines))
+    write_csv("recordings.csv", "recording,length_ms", lengths.items())
+    write_csv("log.csv", "sentence,take,recording,start_ms,end_ms,status", log)
+    return book
+
+
+def write_csv(path, header, rows):
+    with open(path, "w", encoding="utf-8", newline="") as file:
+        csv.writer(file).writerows([header.split(","), *rows])
+
+
+def read(name):
+    with open(f"out/{name}", encoding="utf-8-sig") as file:
+        return file.read()
+
+
+def read_playlist(name):
+    clips, times = [], []
+    for line in read(name).splitlines():
+        if line.startswith("#EXTVLCOPT:"):
+            times.append(int(line.split("=")[1].replace(".", "")))
+        elif not line.startswith("#"):
+            clips.append((line.removeprefix("../"), *times))
+            times = []
+    return clips
+
+
+def play(clips):
+    return [(recording, ms) for recording, start, end in clips for ms in range(start, end)]
+
+
+def check_version(stem, sentences):
+    """Checks one playlist and its navigation, and returns how long it is."""
+    clips, points = read_playlist(f"{stem}.m3u8"), json.loads(read(f"{stem}.json"))
+    heard = play(clips)
+    assert heard == play(s.take for s in sentences if s.take)
+    assert all((a[0], a[2]) != (b[0], b[1]) for a, b in zip(clips, clips[1:])), "not joined"
+
+    expected = {
+        "headings": [(s.text, s) for s in sentences if s.kind[0] == "h"],
+        "pages": [(page, s) for s in sentences for page in s.pages],
+        "sentences": [(s.text, s) for s in sentences],
+    }
+    for group, targets in expected.items():
+        for point, (label, sentence) in zip(points[group], targets, strict=True):
+            assert (point["label"], point["sentence"]) == (label, sentence.id)
+            assert ("start" in point) == bool(sentence.take)
+            if sentence.take:
+                cue = point["start"]
+                recording, start, end = clips[cue["clip_index"]]
+                assert heard[cue["playlist_ms"]] == sentence.take[:2]
+                assert (recording, cue["recording_ms"]) == sentence.take[:2]
+                assert start <= cue["recording_ms"] < end
+
+    for at, point in enumerate(points["sentences"]):
+        assert ("skip_to_ms" in point) == (sentences[at].kind == "note")
+        if "skip_to_ms" in point:
+            following = next((s for s in sentences[at:] if s.kind != "note" and s.take), None)
+            if following:
+                assert heard[point["skip_to_ms"]] == following.take[:2]
+            else:
+                assert point["skip_to_ms"] == len(heard)
+    return len(heard)
+
+
+def check(book, limit):
+    command = [os.environ["PROGRAM"], "book.txt", "recordings.csv", "log.csv", "--out", "out"]
+    run = subprocess.run([*command, "--volume-length", f"{limit}ms"], capture_output=True)
+    unrecorded = [(s.id, s.text) for s in book if not s.take]
+    assert run.returncode == (1 if unrecorded else 0), run.stderr
+    rows = csv.DictReader(read("to-record.csv").splitlines(), delimiter=";")
+    assert [(row["sentence"], row["text"]) for row in rows] == unrecorded
+
+    contents = json.loads(read("contents.json"))
+    assert contents["is_complete"] == (not unrecorded)
+    assert len(os.listdir("out")) == 2 + 4 * len(contents["volumes"])
+    done, headings, pages = 0, [], []
+    for number, volume in enumerate(contents["volumes"], 1):
+        stem = f"volume-{number:02}"
+        sentences = book[done:done + len(json.loads(read(f"{stem}.full.json"))["sentences"])]
+        done += len(sentences)
+        assert sentences[0].kind != "note"
+        assert check_version(f"{stem}.full", sentences) == volume["full_ms"] <= limit
+        without_notes = [s for s in sentences if s.kind != "note"]
+        assert check_version(f"{stem}.no-notes", without_notes) == volume["no_notes_ms"]
+        headings += [(s.id, int(s.kind[1]), number) for s in sentences if s.kind[0] == "h"]
+        pages += [(page, number) for s in sentences for page in s.pages]
+
+    assert done == len(book)
+    assert [(h["sentence"], h["level"], h["volume"]) for h in contents["headings"]] == headings
+    assert [(p["label"], p["volume"]) for p in contents["pages"]] == pages
+
+
+for seed in range(100):
+    print("seed", seed)
+    rng = random.Random(seed)
+    check(generate(rng, rng.randint(1, 80), rng.choice([0, 0, 0.2, 1])), rng.randint(60, 200))
+
+print("100,000 sentences, about three times the Bible")
+check(generate(random.Random(0), 100_000, 0), 20_000)
