@@ -108,3 +108,24 @@ pub fn build(readings: [Reading], version: Version) -> Playlist {
 
   Playlist { clips, cues, length }
 }
+
+// Someone who jumps to a sentence loses none of its start, and hears none of the one before it.
+pub proof fn a_jump_plays_the_whole_take(
+  readings: [Reading],
+  version: Version,
+  at: Size,
+  own: Clip,
+) {
+  require at < readings.size and readings[at].clip == own
+
+  claim if build(readings, version).cues[at] is some(cue) {
+    heard(build(readings, version).clips)[cue.playlist_ms..cue.playlist_ms + own.end - own.start]
+      == audio(own)
+  }
+
+  prove readings == readings[..at] + [readings[at]] + readings[at + 1..]
+  prove wanted(readings, version)
+    == wanted(readings[..at], version)
+      + wanted_of(readings[at], version)
+      + wanted(readings[at + 1..], version)
+}
