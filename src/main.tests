@@ -142,12 +142,36 @@ test "bad input names its file and line, and leaves the old output" with scenari
       stderr: "log.csv:2: the book has no sentence \"x\"\nlog.csv:3: no recording is named \"y\"\n",
     }
 
+    write_file("log.csv", "{log_header}k1,1,dag1.wav,0,5,approved\nk2,1,dag1.wav,4,9,approved\n")
+    expect run_command("{inputs} --out out") == CommandResult {
+      exit_code: 2,
+      stderr: "log.csv:3: the take of \"k2\" overlaps that of \"k1\", on line 2\n",
+    }
+
     write_file("recordings.csv", "recording\n")
     expect run_command("{inputs} --out out")
       == CommandResult { exit_code: 2, stderr: "recordings.csv: no column is named length_ms\n" }
+
+    write_file("book.txt", "title T\ns a\n")
+    expect run_command("{inputs} --out out")
+      == CommandResult { exit_code: 2, stderr: "book.txt:2: expected an id and then the text\n" }
     expect run_command("none recordings.csv log.csv --out out")
       == CommandResult { exit_code: 2, stderr: "none: no such file or folder\n" }
     expect read_file("out/volume-01.full.m3u8") == before
+  })
+}
+
+test "times stay exact in the longest recording that's allowed" with scenarios {
+  with_example(() => {
+    write_file("book.txt", "title T\ns a A.\npage 2\ns b B.")
+    write_file("recordings.csv", "recording,length_ms\nr,9007199254740991")
+    write_file(
+      "log.csv",
+      "{log_header}a,1,r,9007199254740001,9007199254740990,approved\nb,1,r,9007199254740990,9007199254740991,approved",
+    )
+    expect run_command("{inputs} --out out").exit_code == 0
+    expect clips_in("out/volume-01.full.m3u8") == ["9007199254740.001 9007199254740.991 ../r"]
+    expect json_at("out/volume-01.full.json", "pages").contains(`"recording_ms":9007199254740990}`)
   })
 }
 

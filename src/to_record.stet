@@ -28,6 +28,8 @@ fn reasons(takes: [Take], sentence_count: Size) -> List<Reason> {
 }
 
 pub fn list(readings: [Reading], takes: [Take]) -> List<Item> {
+  require takes.all(logged => logged.sentence < readings.size)
+
   claim result.map(item => item.id)
     == readings.filter(reading => reading.clip is none).map(reading => reading.sentence.id)
 
