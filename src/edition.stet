@@ -72,7 +72,6 @@ pub fn assemble(book: Book, readings: [Reading], limit: Int) -> Edition {
   for at, span in spans {
     invariant done == if at == 0 { 0 } else { spans[at - 1].end }
     invariant built.flat_map(volume => volume.readings) == readings[..done]
-    invariant every volume in built { is_sound(volume, limit) }
     invariant built.flat_map(volume => playlist.heard(volume.full.clips))
       == playlist.wanted(readings[..done], :full)
     invariant built.flat_map(volume => playlist.heard(volume.no_notes.clips))

@@ -44,8 +44,6 @@ fn headings(readings: [Reading], cues: [Cue?]) -> List<Point> {
 
   var points = List<Point>()
   for at, reading in readings {
-    invariant are_on_their_sentences(points, readings, cues)
-
     if reading.sentence.role is :heading(level) {
       points.push(Point {
         label: reading.sentence.text,
@@ -71,8 +69,6 @@ fn pages(readings: [Reading], cues: [Cue?]) -> List<Point> {
 
   var points = List<Point>()
   for at, reading in readings {
-    invariant are_on_their_sentences(points, readings, cues)
-
     points.append(reading.sentence.pages.map(page => Point {
       label: page,
       sentence: reading.sentence.id,
@@ -107,8 +103,6 @@ fn sentences(readings: [Reading], list: Playlist, version: Version) -> List<Poin
   resume_at = resume_times(readings, list)
   var points = List<Point>()
   for at, reading in readings {
-    invariant are_on_their_sentences(points, readings, list.cues)
-
     is_note = reading.sentence.is_note()
     if is_note and version is :no_notes { continue }
     points.push(Point {

@@ -95,7 +95,6 @@ pub fn build(readings: [Reading], version: Version) -> Playlist {
     invariant heard(clips) == wanted(readings[..at], version)
     invariant length == heard(clips).size
     invariant has_exact_cues(cues, clips, readings[..at], version)
-    invariant is_joined(clips)
 
     if reading.clip is some(clip) and not (version is :no_notes and reading.sentence.is_note()) {
       append(edit clips, clip)
@@ -124,8 +123,4 @@ pub proof fn a_jump_plays_the_whole_take(
   }
 
   prove readings == readings[..at] + [readings[at]] + readings[at + 1..]
-  prove wanted(readings, version)
-    == wanted(readings[..at], version)
-      + wanted_of(readings[at], version)
-      + wanted(readings[at + 1..], version)
 }

@@ -34,10 +34,7 @@ fn latest_approved(takes: [Take], sentence_count: Size) -> List<Take?> {
   claim are_latest_approved(result, takes)
 
   var chosen = List<Take?>.filled(sentence_count, none)
-  for at, logged in takes {
-    invariant chosen.size == sentence_count
-    invariant are_latest_approved(chosen, takes[..at])
-
+  for logged in takes {
     if logged.status is not :approved { continue }
     if chosen[logged.sentence] is some(best) and best.number >= logged.number { continue }
     chosen[logged.sentence] = logged

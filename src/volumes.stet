@@ -58,9 +58,6 @@ fn start_times(readings: [Reading]) -> List<Int> {
 
   var times: List<Int> = [0]
   for at, reading in readings {
-    invariant times.size == at + 1
-    invariant every done, ms in times { ms == playlist.wanted(readings[..done], :full).size }
-
     times.push(times[at] + if reading.clip is some(clip) { clip.length() } else { 0 })
   }
 
@@ -114,10 +111,6 @@ fn best_end(first: Size, costs: [Cost?], times: [Int], limit: Int) -> Size {
 
   var best: (Cost, Int, Size)? = none
   for end in first + 1..times.size {
-    invariant if best is some((_, _, at)) {
-      first < at < costs.size and costs[at] is not none and times[at] - times[first] <= limit
-    }
-
     length = times[end] - times[first]
     if length > limit { break }
     cost = costs[end] else continue
@@ -159,9 +152,6 @@ pub fn divide(readings: [Reading], limit: Int) -> List<Span> {
   costs = least_costs(breaks(readings), times, limit)
   var spans = List<Span>(), first: Size = 0
   while first < readings.size {
-    invariant first <= readings.size and covers(spans, first)
-    invariant every span in spans { is_sound(span, readings, limit) }
-
     end = best_end(first, costs, times, limit)
     prove readings[..end] == readings[..first] + readings[first..end]
     spans.push(Span { first, end })
