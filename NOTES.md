@@ -28,3 +28,26 @@ SPEC.md is a short brief, so these were decided without the owner.
 6. Every sentence that I can't hear yet is on the list of sentences to record.
 7. The command never changes or removes my audio or any other file of mine, and never leaves a mix
    of old and new output.
+
+## Other rules
+- A mistake in an input stops the run before anything is written. The mistakes reported are those of
+  the first bad file, in the order book, recordings, log.
+- Every row of the log has to name a sentence of the book and fit inside a listed recording, even if
+  its take was rejected.
+- A take includes its start and not its end, so one may start where another ends.
+- Two chosen takes may not share any audio. Takes that aren't played may.
+- Ids and recording names have to match exactly. A recording's name is a path inside the audio
+  folder, with no `.` or `..` in it.
+- The recordings may add up to 2^53 - 1 ms, which is the most that JSON readers hold exactly.
+- Several pages may land on one sentence, as blank pages do, and a page's number may be any text and
+  may repeat. A page with no heading or sentence after it is refused.
+- Both versions break into volumes at the same places.
+- A volume ends with a heading whose text is in the next one only if there's no other way to divide
+  the book.
+- A sentence that, with its notes, is longer than a volume is refused.
+- In a draft, unrecorded sentences take no time, so the volumes may move once they're recorded. A
+  recorded note plays even if its sentence is missing.
+- The command knows its own files by their names, so edits to them are lost at the next run.
+- The output folder's parent has to exist, and the folder can't be a link or hold an input.
+- to-record.csv has semicolons and a byte-order mark, for Swedish spreadsheets. A cell that a
+  spreadsheet would run or convert starts with an apostrophe.
