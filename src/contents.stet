@@ -3,11 +3,11 @@
 import json { Json }
 import ./edition { Edition }
 
-data VolumeEntry { number: Int, full_ms: Int, no_notes_ms: Int }
-data Heading { label: Text, sentence: Text, level: Int, volume: Int }
-data Page { label: Text, sentence: Text, volume: Int }
+pub data VolumeEntry { number: Int, full_ms: Int, no_notes_ms: Int }
+pub data Heading { label: Text, sentence: Text, level: Int, volume: Int }
+pub data Page { label: Text, sentence: Text, volume: Int }
 
-data Contents {
+pub data Contents {
   title: Text,
   author: Text?,
   is_complete: Bool,
@@ -16,7 +16,7 @@ data Contents {
   pages: List<Page> = [],
 }
 
-Contents is Json
+pub Contents is Json
 
 pub fn encode(book: Edition, is_complete: Bool) -> Text {
   var contents = Contents { title: book.title, author: book.author, is_complete }

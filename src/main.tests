@@ -1,7 +1,9 @@
 // These tests run the real main on a simulated machine.
 import json
+import sim
 import server/scenarios {
-  CommandResult, check_all_or_nothing, check_concurrent, read_file, run_command, write_file,
+  CommandResult, check_all_or_nothing, check_concurrent, main_host, read_file, remove_file,
+  run_command, write_file,
 }
 
 const example_book: [u8] = embed "../example/book.txt"
@@ -204,6 +206,77 @@ test "never replaces a folder that holds audio or an input" with scenarios {
         exit_code: 3,
         stderr: "booknav: can't save out: it holds the input out/volume-01.full.m3u8\n",
       }
+  })
+}
+
+test "a file of mine is kept, even if it has the name of one that booknav writes" with scenarios {
+  with_example(() => {
+    name = each("contents.json", "to-record.csv", "volume-01.full.m3u8", "volume-01.no-notes.json")
+    has_earlier_run = each(false, true)
+    if has_earlier_run { expect run_command("{inputs} --out out").exit_code == 0 }
+
+    write_file("out/{name}", `{"mine":1}`)
+    expect run_command("{inputs} --out out") == CommandResult {
+      exit_code: 3,
+      stderr: "booknav: can't save out: it holds {name}, which booknav didn't write\n",
+    }
+
+    expect read_file("out/{name}") == `{"mine":1}`
+  })
+}
+
+test "a copy, a folder or a playlist of mine among an earlier run's files is kept" with scenarios {
+  with_example(() => {
+    expect run_command("{inputs} --out out").exit_code == 0
+    points = read_file("out/volume-01.full.json") else panic("no navigation")
+    remove_file("out/volume-01.full.json")
+    mine: List<(Text, Text)> = [
+      ("volume-00.full.json", points),
+      ("volume-02.full.json", points),
+      ("volume-01.full.json/kept.json", points),
+      ("volume-01.full.json", ""),
+      ("volume-01.full.m3u8", "#EXTM3U\n#PLAYLIST:Mina favoriter ur Fyren på Måsskär\n"),
+      (".hidden", "mine"),
+    ]
+
+    (path, contents) = mine[each(0..6)]
+    write_file("out/{path}", contents)
+    expect run_command("{inputs} --out out") == CommandResult {
+      exit_code: 3,
+      stderr: "booknav: can't save out: it holds {path.cut('/').0}, which booknav didn't write\n",
+    }
+
+    expect read_file("out/{path}") == contents
+  })
+}
+
+// Whether a run has begun the last file of a one-volume book, beside the folder that it replaces.
+fn has_begun_last_file() -> Bool {
+  main_host().edit_disk(disk => disk.files.any((path, _) => {
+    path.contains(".partial-tree") and path.ends_with("volume-01.no-notes.json")
+  }))
+}
+
+test "a file that I add while the new files are being written is kept" with scenarios {
+  with_example(() => {
+    expect run_command("{inputs} --out out").exit_code == 0
+    var operation = 1
+    loop {
+      (run, was_at_last_file) = sim.pause_at_file_operation(
+        operation,
+        1m,
+        () => run_command("{inputs} --out out"),
+        _ => {
+          write_file("out/mine.txt", "mine")
+          has_begun_last_file()
+        },
+      )
+
+      expect run.exit_code == 3 and read_file("out/mine.txt") == "mine"
+      if was_at_last_file == true { break }
+      remove_file("out/mine.txt")
+      operation += 1
+    }
   })
 }
 

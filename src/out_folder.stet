@@ -7,12 +7,34 @@ import io
 import system
 import ./output { File }
 
+fn earlier_files(folder: io.Folder) -> Map<Text, Text> {
+  saved = folder.read(output.contents_file) catch e {
+    if e.reason is :missing | :is_folder | :link | :not_file { return Map() }
+    fail e
+  }
+
+  output.earlier_files(saved)
+}
+
+// Whether `name` is a plain file that starts with `start`. One that has gone since it was listed,
+// as when another run replaces the folder, passes too, since there's nothing left to lose.
+fn starts_with(folder: io.Folder, name: Str, start: Str) -> Bool {
+  file = folder.open(name) catch e {
+    if e.reason is :missing { return true }
+    if e.reason is :is_folder | :link | :not_file { return false }
+    fail e
+  }
+
+  file.read_exact(0, start.size) is some(found) and found == start.bytes
+}
+
 // Fails if replacing the folder would remove anything but an earlier run's files.
-fn check_replaceable(folder: Path) {
-  entries = io.list(folder) catch io.Error { reason: :missing, .. } { return }
-  for entry in entries {
-    if entry.stat.kind is not :file or not output.is_own_name(entry.name) {
-      fail error.other("it holds {entry.name}, which booknav didn't write")
+fn check_replaceable(path: Path) {
+  folder = io.Folder.open_to_read(path) catch io.Error { reason: :missing, .. } { return }
+  own = earlier_files(folder)
+  for name in folder.list_names() {
+    if own.get(name) is not some(start) or not starts_with(folder, name, start) {
+      fail error.other("it holds {name}, which booknav didn't write")
     }
   }
 }
@@ -30,5 +52,8 @@ pub fn replace_with(folder: Path, files: [File]) {
 
   file_trees.save_tree_with(folder, options, tree => {
     for file in files { tree.add_file(file.name, fill: add => add(file.contents)) }
+
+    // Writing takes a while, and someone may have put a file in the old folder meanwhile.
+    check_replaceable(folder)
   })
 }

@@ -1,7 +1,7 @@
 // The files that the command writes, by name.
 
 import json
-import ./contents
+import ./contents { Contents }
 import ./edition { Edition }
 import ./m3u
 import ./navigation
@@ -10,7 +10,7 @@ import ./to_record
 
 pub data File { name: Text, contents: Text }
 
-const contents_file = "contents.json"
+pub const contents_file = "contents.json"
 pub const to_record_file = "to-record.csv"
 
 fn playlist_file(number: Int, version: Version) -> Text {
@@ -21,13 +21,28 @@ fn navigation_file(number: Int, version: Version) -> Text {
   "volume-{number.zero_pad(2)}.{version.label}.json"
 }
 
-// Whether the command could have written a file with this name.
-pub fn is_own_name(name: Str) -> Bool {
-  if name == contents_file or name == to_record_file { return true }
-  number = name.trim_prefix("volume-").cut('.').0.parse_digits(10) else return false
-  Version.all.any(
-    version => name == playlist_file(number, version) or name == navigation_file(number, version)
-  )
+fn volume_title(title: Str, number: Int, volume_count: Int) -> Text {
+  "{title} ({number}/{volume_count})"
+}
+
+// Given what a folder's contents.json holds, returns the name of each file that was written with
+// it, and how that file starts. There are none if it isn't a table of contents that a run wrote.
+pub fn earlier_files(saved: [u8]) -> Map<Text, Text> {
+  var starts = Map<Text, Text>()
+  earlier = json.decode_strict<Contents>(saved) catch _ { return starts }
+  if earlier.volumes.is_empty() { return starts }
+
+  starts[contents_file] = "\{\n  \"title\": "
+  starts[to_record_file] = to_record.sheet([])
+  for number in 1..=earlier.volumes.size {
+    title = volume_title(earlier.title, number, earlier.volumes.size)
+    for version in Version.all {
+      starts[playlist_file(number, version)] = m3u.header(title)
+      starts[navigation_file(number, version)] = "\{\n  \"headings\": ["
+    }
+  }
+
+  starts
 }
 
 fn json_file(name: Str, encoded: Str) -> File {
@@ -42,7 +57,7 @@ pub fn files(book: Edition, unrecorded: [to_record.Item], audio_folder: Str) -> 
 
   for index, volume in book.volumes {
     number = index + 1
-    title = "{book.title} ({number}/{book.volumes.size})"
+    title = volume_title(book.title, number, book.volumes.size)
     for version in Version.all {
       list = volume.playlist(version)
       points = navigation.build(volume.readings, list, version)

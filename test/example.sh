@@ -25,3 +25,17 @@ code=0
 "$PROGRAM" book.txt recordings.csv log.csv --out "$PWD" 2> errors || code=$?
 test "$code" = 3
 echo sound | diff - dag1.wav
+
+# Nor is one that holds a link or a pipe, whatever its name.
+for name in contents.json volume-01.full.m3u8; do
+  for make in "ln -s ../fyren/$name" mkfifo; do
+    rm "piped/$name"
+    $make "piped/$name"
+    code=0
+    "$PROGRAM" book.txt recordings.csv log.csv --out piped 2> errors || code=$?
+    test "$code" = 3
+    echo "booknav: can't save piped: it holds $name, which booknav didn't write" | diff - errors
+  done
+  rm "piped/$name"
+  cp "fyren/$name" piped
+done
