@@ -18,7 +18,25 @@ pub data Sentence {
 
 pub fn Sentence.is_note(self) -> Bool { @role is :note }
 
-pub data Book { title: Text, author: Text?, sentences: List<Sentence> }
+pub spec fn has_unique_ids(sentences: [Sentence]) -> Bool {
+  sentences.all_distinct(sentence => sentence.id)
+}
+
+// Whether each note has a sentence to belong to, and no page would be lost along with the notes.
+pub spec fn has_notes_in_place(sentences: [Sentence]) -> Bool {
+  every at, sentence in sentences {
+    if sentence.role is :note { at > 0 and sentence.pages.size == 0 }
+  }
+}
+
+pub type Book {
+  pub readonly title: Text,
+  pub readonly author: Text?,
+  pub readonly sentences: List<Sentence>,
+}
+  claim @sentences.size > 0
+  claim has_unique_ids(@sentences)
+  claim has_notes_in_place(@sentences)
 
 type Reader {
   title: Text? = none,
@@ -27,6 +45,9 @@ type Reader {
   line_by_id: Map<Text, Int> = Map(),
   waiting_pages: List<(Text, Int)> = [],  // each page that has no sentence yet, and its line
 }
+  claim every sentence in @sentences { @line_by_id.has(sentence.id) }
+  claim has_unique_ids(@sentences)
+  claim has_notes_in_place(@sentences)
 
 fn role_for(keyword: Str) -> Role? {
   match keyword {

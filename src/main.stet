@@ -18,6 +18,9 @@ import ./timing_log
 import ./to_record
 import ./volumes
 
+// The only change that a run makes to any file is to replace the output folder.
+claim never uses files except [files.read, out_folder.replace_with]
+
 // Writes a talking book's playlists and navigation from its text and the narrator's timings.
 data Options {
   book: cli.File,                     // the structured text

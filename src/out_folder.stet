@@ -19,6 +19,14 @@ fn earlier_files(folder: io.Folder) -> Map<Text, Text> {
 // Whether `name` is a plain file that starts with `start`. One that has gone since it was listed,
 // as when another run replaces the folder, passes too, since there's nothing left to lose.
 fn starts_with(folder: io.Folder, name: Str, start: Str) -> Bool {
+  claim before io.Folder.open(_, opened) { opened == name }
+  claim if succeeds and result {
+    io.Folder.open failed io.Error { reason: :missing, .. }
+      or any io.File.read_exact(_, at, _) returned bytes {
+        at == 0 and bytes is some(first) and first == start.bytes
+      }
+  }
+
   file = folder.open(name) catch e {
     if e.reason is :missing { return true }
     if e.reason is :is_folder | :link | :not_file { return false }
@@ -30,9 +38,28 @@ fn starts_with(folder: io.Folder, name: Str, start: Str) -> Bool {
 
 // Fails if replacing the folder would remove anything but an earlier run's files.
 fn check_replaceable(path: Path) {
+  // It passes only a folder that's missing, or one in which every name is that of an earlier run's
+  // file, and was found to start as that file does.
+  claim before io.Folder.open_to_read(opened) { opened == path }
+  claim before io.Folder.list_names(_, below) { below == "" }
+  claim if succeeds and not io.Folder.open_to_read failed io.Error { reason: :missing, .. } {
+    any earlier_files(_) returned own {
+      any io.Folder.list_names(_, _) returned names {
+        every name in names {
+          own.get(name) is some(start) and starts_with(_, name, start) returned true
+        }
+      }
+    }
+  }
+
   folder = io.Folder.open_to_read(path) catch io.Error { reason: :missing, .. } { return }
   own = earlier_files(folder)
-  for name in folder.list_names() {
+  names = folder.list_names()
+  for at, name in names {
+    invariant every done in names[..at] {
+      own.get(done) is some(start) and starts_with(_, done, start) returned true
+    }
+
     if own.get(name) is not some(start) or not starts_with(folder, name, start) {
       fail error.other("it holds {name}, which booknav didn't write")
     }
@@ -41,6 +68,16 @@ fn check_replaceable(path: Path) {
 
 pub fn replace_with(folder: Path, files: [File]) {
   claim before file_trees.save_tree_with(replaced, _, _) { check_replaceable(replaced) returned _ }
+  claim if succeeds {
+    check_replaceable.calls.size == 2 and check_replaceable never failed
+  }
+
+  claim before check_replaceable(checked) { checked == folder }
+  claim never uses files except [
+    files.read,
+    file_trees.save_tree_with,
+    file_trees.TreeWriter.add_file,
+  ]
 
   check_replaceable(folder)
   options = system.TreeOptions {
