@@ -8,6 +8,10 @@ import ./timing_log { Take }
 // A sentence and its audio. `clip` is none until the sentence has an approved take.
 pub data Reading { sentence: Sentence, clip: Clip? }
 
+pub spec fn has_unique_ids(readings: [Reading]) -> Bool {
+  readings.all_distinct(reading => reading.sentence.id)
+}
+
 // Whether `clip` is what the sentence at `position` should play.
 pub spec fn is_latest_approved(clip: Clip?, position: Int, takes: [Take]) -> Bool {
   if clip is none {
@@ -86,6 +90,7 @@ pub fn select(book: Book, takes: [Take]) -> List<Reading> {
   require takes.all(logged => logged.sentence < book.sentences.size)
 
   claim if succeeds { result.map(reading => reading.sentence) == book.sentences }
+  claim if succeeds { has_unique_ids(result) }
   claim if succeeds {
     every position, reading in result { is_latest_approved(reading.clip, position, takes) }
   }
