@@ -124,3 +124,22 @@ pub proof fn a_jump_plays_the_whole_take(
 
   prove readings == readings[..at] + [readings[at]] + readings[at + 1..]
 }
+
+// No millisecond of any recording is heard twice.
+pub proof fn nothing_is_heard_twice(readings: [Reading], version: Version) {
+  require selection.share_no_audio(readings)
+
+  claim wanted(readings, version).all_distinct(moment => moment)
+
+  if readings.last() is some(last) {
+    spec before = readings[..readings.size - 1]
+    nothing_is_heard_twice(before, version)
+    prove wanted(readings, version) == wanted(before, version) + wanted_of(last, version)
+    prove wanted_of(last, version).all_distinct(moment => moment)
+    if last.clip is some(own) {
+      prove every moment in wanted(before, version) {
+        moment.0 != own.recording or moment.1 < own.start or own.end <= moment.1
+      }
+    }
+  }
+}

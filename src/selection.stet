@@ -62,12 +62,37 @@ spec fn are_latest_approved(chosen: [Take?], takes: [Take]) -> Bool {
     }
 }
 
+pub spec fn are_apart(one: Clip, other: Clip) -> Bool {
+  one.recording != other.recording or one.end <= other.start or other.end <= one.start
+}
+
+pub spec fn share_no_audio(readings: [Reading]) -> Bool {
+  every at, reading in readings {
+    every earlier in 0..at {
+      if reading.clip is some(one) and readings[earlier].clip is some(other) {
+        are_apart(one, other)
+      }
+    }
+  }
+}
+
+spec fn are_all_apart(takes: [Take]) -> Bool {
+  every at, one in takes {
+    every earlier in 0..at { are_apart(one.clip, takes[earlier].clip) }
+  }
+}
+
 // Audio that two sentences share would be heard twice. Among takes sorted by their starts, any
 // overlap shows between some two neighbors.
 fn overlaps(book: Book, chosen: [Take]) -> List<Problem> {
+  claim (result.size == 0) == are_all_apart(chosen)
+
   in_order = chosen.sorted_by(each_take => (each_take.clip.recording[..], each_take.clip.start))
+  proof permutation_all_pairs(in_order, chosen, (one, other) => are_apart(one.clip, other.clip))
   var found = List<Problem>()
   for at in 1..in_order.size {
+    invariant (found.size == 0) == are_all_apart(in_order[..min(at, in_order.size)])
+
     earlier = in_order[at - 1]
     later = in_order[at]
     if earlier.clip.recording == later.clip.recording and later.clip.start < earlier.clip.end {
@@ -91,12 +116,39 @@ pub fn select(book: Book, takes: [Take]) -> List<Reading> {
 
   claim if succeeds { result.map(reading => reading.sentence) == book.sentences }
   claim if succeeds { has_unique_ids(result) }
+  claim if succeeds { share_no_audio(result) }
   claim if succeeds {
     every position, reading in result { is_latest_approved(reading.clip, position, takes) }
   }
 
+  // Takes that aren't played never get a log refused.
+  claim if fails {
+    any one in takes {
+      any other in takes {
+        one.sentence != other.sentence
+          and is_latest_approved(one.clip, one.sentence, takes)
+          and is_latest_approved(other.clip, other.sentence, takes)
+          and not are_apart(one.clip, other.clip)
+      }
+    }
+  }
+
   chosen = latest_approved(takes, book.sentences.size)
-  problems.fail_if_any(overlaps(book, chosen.filter_map(choice => choice)))
+  played = chosen.filter_map(choice => choice)
+  prove every choice in chosen {
+    if choice is some(best) { played.has(best) }
+  }
+
+  prove every best in played {
+    best.sentence < chosen.size and chosen[best.sentence] == best
+  }
+
+  prove played.all_distinct(best => best.sentence)
+  prove every best in played {
+    takes.has(best) and is_latest_approved(best.clip, best.sentence, takes)
+  }
+
+  problems.fail_if_any(overlaps(book, played))
   List.filled_by(book.sentences.size, position => Reading {
     sentence: book.sentences[position],
     clip: chosen[position]?.clip,
