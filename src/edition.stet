@@ -3,6 +3,7 @@
 import ./book { Book }
 import ./playlist { Playlist, Version }
 import ./selection { Reading }
+import ./timing_log { Take }
 import ./volumes
 
 pub data Volume { readings: List<Reading>, full: Playlist, no_notes: Playlist }
@@ -30,6 +31,28 @@ pub spec fn is_sound(volume: Volume, limit: Int) -> Bool {
     and volume.full.length <= limit
     and is_exact(volume.full, volume.readings, :full)
     and is_exact(volume.no_notes, volume.readings, :no_notes)
+}
+
+pub spec fn readings_in(assembled: Edition) -> [Reading] {
+  assembled.volumes.flat_map(volume => volume.readings)
+}
+
+// Whether someone who plays the volumes in turn hears this book in these takes, as rules 1 to 4 in
+// NOTES.md say.
+pub spec fn is_edition_of(assembled: Edition, text: Book, takes: [Take], limit: Int) -> Bool {
+  readings = readings_in(assembled)
+  full = assembled.volumes.flat_map(volume => playlist.heard(volume.full.clips))
+  no_notes = assembled.volumes.flat_map(volume => playlist.heard(volume.no_notes.clips))
+
+  readings.map(reading => reading.sentence) == text.sentences
+    and (every position, reading in readings {
+      selection.is_latest_approved(reading.clip, position, takes)
+    })
+    and full == playlist.wanted(readings, :full)
+    and no_notes == playlist.wanted(readings, :no_notes)
+    and full.all_distinct(moment => moment)
+    and no_notes.all_distinct(moment => moment)
+    and every volume in assembled.volumes { is_sound(volume, limit) }
 }
 
 fn volume_of(readings: [Reading]) -> Volume {

@@ -10,6 +10,7 @@ import ./book
 import ./edition { Edition }
 import ./out_folder
 import ./output
+import ./playlist
 import ./problems { Problems }
 import ./recordings
 import ./selection
@@ -71,6 +72,35 @@ fn read_input(file: cli.File) -> Text {
 }
 
 fn load(options: Options) -> (Edition, List<to_record.Item>) {
+  claim before book.parse(file) {
+    any read_input(from) returned contents { identical(from, options.book) and contents == file }
+  }
+
+  claim before recordings.parse(file) {
+    any read_input(from) returned contents {
+      identical(from, options.recordings) and contents == file
+    }
+  }
+
+  claim before timing_log.parse(file, text, lengths) {
+    (any read_input(from) returned contents { identical(from, options.log) and contents == file })
+      and last book.parse returned parsed
+      and identical(parsed, text)
+      and last recordings.parse returned listed
+      and identical(listed, lengths)
+  }
+
+  // It returns the edition of the book and the log that it read, and all that's missing from it.
+  claim if succeeds {
+    any timing_log.parse(_, text, _) returned takes {
+      edition.is_edition_of(result.0, text, takes, options.volume_length.ms())
+    }
+  }
+
+  claim if succeeds {
+    to_record.are_the_unrecorded(result.1, edition.readings_in(result.0))
+  }
+
   text = book.parse(read_input(options.book)) catch Problems(found) {
     fail bad_input(options.book, found)
   }
@@ -97,6 +127,8 @@ fn load(options: Options) -> (Edition, List<to_record.Item>) {
     }
   }
 
+  proof playlist.nothing_is_heard_twice(readings, :full)
+  proof playlist.nothing_is_heard_twice(readings, :no_notes)
   (assembled, to_record.list(readings, takes))
 }
 

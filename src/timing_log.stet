@@ -53,23 +53,66 @@ fn parse_take(row: Row, positions: Map<Text, Size>, recordings: Recordings) -> T
   }
 }
 
+// Whether the take is the one that a row describes, given its cells in the order of `columns`.
+pub spec fn is_logged_as(logged: Take, cells: [Text], book: Book) -> Bool {
+  cells is [id, number, recording, start, end, status]
+    and logged.sentence < book.sentences.size
+    and book.sentences[logged.sentence].id == id
+    and number.parse_digits(10) == logged.number
+    and recording == logged.clip.recording
+    and start.parse_digits(10) == logged.clip.start
+    and end.parse_digits(10) == logged.clip.end
+    and Status.from_name(status.lower_ascii()) == logged.status
+}
+
 pub fn parse(file: Str, book: Book, recordings: Recordings) -> List<Take> {
+  // No row is dropped, or given to another sentence.
+  claim if succeeds and sheet.rows(file, columns) returns rows {
+    result.size == rows.size and every at, row in rows { is_logged_as(result[at], row.cells, book) }
+  }
+
+  // No two takes of a sentence tie for the latest.
+  claim if succeeds {
+    result.all_distinct(logged => (logged.sentence, logged.number))
+  }
+
+  claim if succeeds {
+    every logged in result {
+      recordings.length_of(logged.clip.recording) is some(ms) and logged.clip.end <= ms
+    }
+  }
+
   var positions = Map<Text, Size>()
-  for position, sentence in book.sentences { positions[sentence.id] = position }
+  for position, sentence in book.sentences {
+    invariant every id, at in positions { at < book.sentences.size and book.sentences[at].id == id }
+
+    positions[sentence.id] = position
+  }
 
   var takes = List<Take>(), line_by_take = Map<(Int, Int), Int>(), found = List<Problem>()
-  for row in sheet.rows(file, columns) {
+  rows = sheet.rows(file, columns)
+  for at, row in rows {
+    invariant if found.size == 0 {
+      takes.size == at and every done in 0..at { is_logged_as(takes[done], rows[done].cells, book) }
+    }
+
+    invariant every logged in takes { line_by_take.has((logged.sentence, logged.number)) }
+    invariant if found.size == 0 {
+      takes.all_distinct(logged => (logged.sentence, logged.number))
+    }
+
     next = parse_take(row, positions, recordings) catch problem {
       found.push(problem)
       continue
     }
 
-    first_line = line_by_take.get_or_insert((next.sentence, next.number), row.line)
-    if first_line != row.line {
+    if line_by_take.get((next.sentence, next.number)) is some(first_line) {
       id = book.sentences[next.sentence].id
       found.push(row.problem("take {next.number} of \"{id}\" is already on line {first_line}"))
+      continue
     }
 
+    line_by_take[(next.sentence, next.number)] = row.line
     takes.push(next)
   }
 

@@ -27,11 +27,15 @@ fn reasons(takes: [Take], sentence_count: Size) -> List<Reason> {
   found
 }
 
+pub spec fn are_the_unrecorded(items: [Item], readings: [Reading]) -> Bool {
+  items.map(item => item.id)
+    == readings.filter(reading => reading.clip is none).map(reading => reading.sentence.id)
+}
+
 pub fn list(readings: [Reading], takes: [Take]) -> List<Item> {
   require takes.all(logged => logged.sentence < readings.size)
 
-  claim result.map(item => item.id)
-    == readings.filter(reading => reading.clip is none).map(reading => reading.sentence.id)
+  claim are_the_unrecorded(result, readings)
 
   why = reasons(takes, readings.size)
   var items = List<Item>(), page = "", heading = ""
