@@ -18,7 +18,17 @@ pub data Contents {
 
 pub Contents is Json
 
-pub fn encode(book: Edition, is_complete: Bool) -> Text {
+pub spec fn lists_volumes(contents: Contents, book: Edition) -> Bool {
+  contents.volumes.size == book.volumes.size and every index, entry in contents.volumes {
+    entry.number == index + 1
+      and entry.full_ms == book.volumes[index].full.length
+      and entry.no_notes_ms == book.volumes[index].no_notes.length
+  }
+}
+
+pub fn build(book: Edition, is_complete: Bool) -> Contents {
+  claim result.is_complete == is_complete and lists_volumes(result, book)
+
   var contents = Contents { title: book.title, author: book.author, is_complete }
   for index, volume in book.volumes {
     number = index + 1
@@ -45,5 +55,5 @@ pub fn encode(book: Edition, is_complete: Bool) -> Text {
     }
   }
 
-  json.encode(contents)
+  contents
 }

@@ -145,6 +145,32 @@ fn save(options: Options, files: [output.File]) {
 }
 
 fn main() -> u8 {
+  // What's saved is the files of what was loaded, in the folder that was asked for.
+  claim before load(used) {
+    last cli.read<Options> returned given and identical(given, used)
+  }
+
+  claim before output.files(made, missing, audio) {
+    last load(given) returned loaded
+      and identical(loaded.0, made)
+      and identical(loaded.1, missing)
+      and audio == given.audio
+  }
+
+  claim before out_folder.replace_with(folder, saved) {
+    last load(given) returned _
+      and folder == given.out.path()
+      and last output.files returned made
+      and made == saved
+  }
+
+  // It exits with 0 only if a complete book was saved, and with 1 only if a draft was.
+  claim if result <= 1 {
+    out_folder.replace_with returned _
+      and last load returned loaded
+      and (result == 0) == (loaded.1.size == 0)
+  }
+
   options = cli.read<Options>("booknav") catch e { return cli.report(e) }
   (assembled, unrecorded) = load(options) catch bad {
     for line in bad.lines { Log.line(system.unquoted_line(line)) }

@@ -1,11 +1,11 @@
 // The files that the command writes, by name.
 
-import json
+import json { Json }
 import ./contents { Contents }
 import ./edition { Edition }
 import ./m3u
-import ./navigation
-import ./playlist { Version }
+import ./navigation { Navigation }
+import ./playlist { Playlist, Version }
 import ./to_record
 
 pub data File { name: Text, contents: Text }
@@ -45,29 +45,91 @@ pub fn earlier_files(saved: [u8]) -> Map<Text, Text> {
   starts
 }
 
-fn json_file(name: Str, encoded: Str) -> File {
-  File { name, contents: json.pretty(encoded) + "\n" }
+fn json_file<T: Json>(name: Str, value: T) -> File {
+  File { name, contents: json.pretty(json.encode(value)) + "\n" }
+}
+
+// The names are spelled out again here, so that one slip can't change both the code and the claim.
+pub spec fn stem(number: Int, version: Version) -> [u8] {
+  "volume-".bytes
+    + zero_padded(number, 2)
+    + if version is :full { ".full".bytes } else { ".no-notes".bytes }
+}
+
+// Whether the two files are named for this volume and version, and hold its playlist and the exact
+// navigation for that playlist.
+pub spec fn is_pair(
+  played: File,
+  navigated: File,
+  book: Edition,
+  index: Size,
+  version: Version,
+  audio_folder: Str,
+) -> Bool {
+  opaque
+
+  volume = book.volumes.get(index) else return false
+  list = if version is :full { volume.full } else { volume.no_notes }
+  played.name.bytes == stem(index + 1, version) + ".m3u8".bytes
+    and (if m3u.text(
+      list,
+      volume_title(book.title, index + 1, book.volumes.size),
+      audio_folder,
+    ) returns written {
+      played.contents == written
+    })
+    and navigated.name.bytes == stem(index + 1, version) + ".json".bytes
+    and any points: Navigation {
+      json.means(navigated.contents, points)
+        and navigation.is_exact(points, volume.readings, list, version)
+    }
+}
+
+fn pair(book: Edition, index: Size, version: Version, audio_folder: Str) -> (File, File) {
+  claim is_pair(result.0, result.1, book, index, version, audio_folder)
+
+  volume = book.volumes[index]
+  number = index + 1
+  title = volume_title(book.title, number, book.volumes.size)
+  list = volume.playlist(version)
+  (
+    File { name: playlist_file(number, version), contents: m3u.text(list, title, audio_folder) },
+    json_file(navigation_file(number, version), navigation.build(volume.readings, list, version)),
+  )
+}
+
+// Each volume's four files come after the book's two.
+pub spec fn has_volume(all: [File], book: Edition, index: Size, audio_folder: Str) -> Bool {
+  at = 2 + 4 * index
+  at + 4 <= all.size
+    and is_pair(all[at], all[at + 1], book, index, :full, audio_folder)
+    and is_pair(all[at + 2], all[at + 3], book, index, :no_notes, audio_folder)
 }
 
 pub fn files(book: Edition, unrecorded: [to_record.Item], audio_folder: Str) -> List<File> {
+  claim result.size == 2 + 4 * book.volumes.size
+  claim result[0].name == "contents.json" and any listed: Contents {
+    json.means(result[0].contents, listed)
+      and listed.is_complete == (unrecorded.size == 0)
+      and contents.lists_volumes(listed, book)
+  }
+
+  claim result[1].name == "to-record.csv" and result[1].contents == to_record.sheet(unrecorded)
+
+  claim every index in 0..book.volumes.size { has_volume(result, book, index, audio_folder) }
+
   var all: List<File> = [
-    json_file(contents_file, contents.encode(book, is_complete: unrecorded.is_empty())),
+    json_file(contents_file, contents.build(book, is_complete: unrecorded.is_empty())),
     File { name: to_record_file, contents: to_record.sheet(unrecorded) },
   ]
 
-  for index, volume in book.volumes {
-    number = index + 1
-    title = volume_title(book.title, number, book.volumes.size)
-    for version in Version.all {
-      list = volume.playlist(version)
-      points = navigation.build(volume.readings, list, version)
-      all.push(File {
-        name: playlist_file(number, version),
-        contents: m3u.text(list, title, audio_folder),
-      })
+  for index in 0..book.volumes.size {
+    invariant all.size == 2 + 4 * index
+    invariant every done in 0..index { has_volume(all, book, done, audio_folder) }
 
-      all.push(json_file(navigation_file(number, version), json.encode(points)))
-    }
+    (full, full_points) = pair(book, index, :full, audio_folder)
+    (no_notes, no_notes_points) = pair(book, index, :no_notes, audio_folder)
+    all.append([full, full_points, no_notes, no_notes_points])
   }
 
   all
