@@ -2,6 +2,8 @@
 
 import json { Json }
 import ./edition { Edition }
+import ./navigation
+import ./selection { Reading }
 
 pub data VolumeEntry { number: Int, full_ms: Int, no_notes_ms: Int }
 pub data Heading { label: Text, sentence: Text, level: Int, volume: Int }
@@ -26,11 +28,52 @@ pub spec fn lists_volumes(contents: Contents, book: Edition) -> Bool {
   }
 }
 
+pub spec fn readings_of(book: Edition, index: Int) -> [Reading] {
+  if book.volumes.get(index) is some(volume) { volume.readings } else { [] }
+}
+
+pub spec fn heading_rows(headings: [Heading]) -> [(Text, Text, Int?, Int)] {
+  headings.map(heading => (heading.label, heading.sentence, some(heading.level), heading.volume))
+}
+
+pub spec fn page_rows(pages: [Page]) -> [(Text, Text, Int)] {
+  pages.map(page => (page.label, page.sentence, page.volume))
+}
+
+pub spec fn headings_in(readings: [Reading], number: Int) -> [(Text, Text, Int?, Int)] {
+  readings
+    .filter(reading => reading.sentence.role is :heading(_))
+    .map(
+      reading => (reading.sentence.text, reading.sentence.id, navigation.level_of(reading), number)
+    )
+}
+
+pub spec fn pages_in(readings: [Reading], number: Int) -> [(Text, Text, Int)] {
+  readings.flat_map(
+    reading => reading.sentence.pages.map(page => (page, reading.sentence.id, number))
+  )
+}
+
+// Whether it lists every volume, and every heading and page with the volume that has it.
+pub spec fn is_exact(contents: Contents, book: Edition) -> Bool {
+  indexes = range_list(0, book.volumes.size)
+  lists_volumes(contents, book)
+    and heading_rows(contents.headings)
+      == indexes.flat_map(index => headings_in(readings_of(book, index), index + 1))
+    and page_rows(contents.pages)
+      == indexes.flat_map(index => pages_in(readings_of(book, index), index + 1))
+}
+
 pub fn build(book: Edition, is_complete: Bool) -> Contents {
-  claim result.is_complete == is_complete and lists_volumes(result, book)
+  claim result.is_complete == is_complete and is_exact(result, book)
 
   var contents = Contents { title: book.title, author: book.author, is_complete }
   for index, volume in book.volumes {
+    invariant heading_rows(contents.headings)
+      == range_list(0, index).flat_map(done => headings_in(readings_of(book, done), done + 1))
+    invariant page_rows(contents.pages)
+      == range_list(0, index).flat_map(done => pages_in(readings_of(book, done), done + 1))
+
     number = index + 1
     contents.volumes.push(VolumeEntry {
       number,
@@ -38,7 +81,13 @@ pub fn build(book: Edition, is_complete: Bool) -> Contents {
       no_notes_ms: volume.no_notes.length,
     })
 
-    for reading in volume.readings {
+    spec earlier = contents
+    for at, reading in volume.readings {
+      invariant heading_rows(contents.headings)
+        == heading_rows(earlier.headings) + headings_in(volume.readings[..at], number)
+      invariant page_rows(contents.pages)
+        == page_rows(earlier.pages) + pages_in(volume.readings[..at], number)
+
       sentence = reading.sentence
       if sentence.role is :heading(level) {
         contents.headings.push(Heading {

@@ -111,7 +111,7 @@ pub fn files(book: Edition, unrecorded: [to_record.Item], audio_folder: Str) -> 
   claim result[0].name == "contents.json" and any listed: Contents {
     json.means(result[0].contents, listed)
       and listed.is_complete == (unrecorded.size == 0)
-      and contents.lists_volumes(listed, book)
+      and contents.is_exact(listed, book)
   }
 
   claim result[1].name == "to-record.csv" and result[1].contents == to_record.sheet(unrecorded)
