@@ -120,6 +120,30 @@ test "prints the volumes, and points out one that starts inside a section" with 
   })
 }
 
+test "the files name the book, its author and the volume" with scenarios {
+  with_example(() => {
+    expect run_command("{inputs} --out out --volume-length 20s").exit_code == 0
+    expect json_at("out/contents.json", "title") == `"Fyren på Måsskär"`
+    expect json_at("out/contents.json", "author") == `"Karin Exempel"`
+    first = read_file("out/volume-01.full.m3u8") else panic("no playlist")
+    expect first.starts_with("#EXTM3U\n#PLAYLIST:Fyren på Måsskär (1/2)\n")
+  })
+}
+
+test "a volume holds ten hours unless it's given another length" with scenarios {
+  with_example(() => {
+    extra_ms = each(0, 1)
+    write_file("book.txt", "title T\ns a A.\ns b B.")
+    write_file("recordings.csv", "recording,length_ms\nr,36000001")
+    write_file(
+      "log.csv",
+      "{log_header}a,1,r,0,5,approved\nb,1,r,5,{36_000_000 + extra_ms},approved",
+    )
+    expect run_command("{inputs} --out out").exit_code == 0
+    expect (read_file("out/volume-02.full.m3u8") is none) == (extra_ms == 0)
+  })
+}
+
 test "a second run leaves none of the first one's volumes" with scenarios {
   with_example(() => {
     expect run_command("{inputs} --out out --volume-length 20s").exit_code == 0
@@ -184,6 +208,7 @@ test "refuses bad options" with scenarios {
       "--out out --volume-length 0s",
       "--out out --audio #1",
       "--out out --audio=",
+      "--out out --audio a\u{1b}b",
     ] {
       expect run_command("{inputs} {options}").exit_code == 2
     }
@@ -206,6 +231,34 @@ test "never replaces a folder that holds audio or an input" with scenarios {
         exit_code: 3,
         stderr: "booknav: can't save out: it holds the input out/volume-01.full.m3u8\n",
       }
+  })
+}
+
+test "never replaces a folder that holds the book or the recordings' lengths" with scenarios {
+  with_example(() => {
+    name = each("book.txt", "recordings.csv")
+    write_file("out/{name}", read_file(name) else panic("no such input"))
+    expect run_command(inputs.replace(name, "out/{name}") + " --out out") == CommandResult {
+      exit_code: 3,
+      stderr: "booknav: can't save out: it holds the input out/{name}\n",
+    }
+  })
+}
+
+test "what can't be read isn't taken to be missing" with scenarios {
+  with_example(() => {
+    expect run_command("{inputs} --out out").exit_code == 0
+    write_file("out/to-record.csv", "mine")
+    path = each("out", "out/contents.json", "out/to-record.csv")
+    main_host().edit_disk(disk => { disk.denied = [path] })
+    run = run_command("{inputs} --out out")
+    main_host().edit_disk(disk => { disk.denied = [] })
+    expect run == CommandResult {
+      exit_code: 3,
+      stderr: "booknav: can't save out: \"{path}\": access is denied\n",
+    }
+
+    expect read_file("out/to-record.csv") == "mine"
   })
 }
 

@@ -25,8 +25,13 @@ test "reports every bad row" {
   ]
 }
 
+test "the limit is on all the recordings together" {
+  expect mistakes_in("recording,length_ms\na,9007199254740989\nb,1\nc,1\nd,1\n")
+    == ["5: the recordings add up to more than 9007199254740991 ms"]
+}
+
 test "a name has to be a plain path inside the audio folder" {
-  name = each("", "/a.wav", "./a.wav", "../a.wav", "x//a.wav", "\"a\nb.wav\"")
+  name = each("", "/a.wav", "./a.wav", "../a.wav", "x//a.wav", "a\u{7f}.wav", "\"a\nb.wav\"")
   expect mistakes_in("recording,length_ms\n{name},1\n")
     == ["2: expected the path of a file inside the audio folder, such as day1/a.wav"]
 }

@@ -13,10 +13,9 @@ fn divided(outline: Str, limit: Int) -> Text {
   readings = words.map(word => {
     (kind, some(length)) = word.cut(':') else panic("a word has a length")
     role: Role = match kind {
-      "h1" => :heading(1)
-      "h2" => :heading(2)
+      "s" => :body
       "n" => :note
-      else => :body
+      else => :heading(Level(kind.trim_prefix("h").to_int() else panic("a heading has a level")))
     }
 
     reading(role, length.to_int() else panic("a length is a number"))
@@ -38,6 +37,15 @@ test "a chapter that fits isn't split, even to save a volume" {
 test "a long chapter is split at its own headings, and otherwise between sentences" {
   expect divided("h1:1 s:1 h2:1 s:4 s:4", 10) == "h1:1 s:1 | h2:1 s:4 s:4"
   expect divided("h1:1 s:5 s:5", 10) == "h1:1 s:5 | s:5"
+}
+
+test "of any two headings, the more important one is the better break" {
+  outer = each(1..6)
+  inner = each(outer + 1..7)
+  expect divided("s:2 h{outer}:1 s:3 h{inner}:1 s:5", 10) == "s:2 | h{outer}:1 s:3 h{inner}:1 s:5"
+
+  // A heading stays with the one below it, however many levels they're apart.
+  expect divided("h{outer}:1 h{inner}:1 s:4 s:5", 10) == "h{outer}:1 h{inner}:1 s:4 | s:5"
 }
 
 test "volumes are evened out" {
