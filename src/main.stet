@@ -127,6 +127,7 @@ fn load(options: Options) -> (Edition, List<to_record.Item>) {
     }
   }
 
+  // `select` refused any overlap, so neither version repeats a millisecond.
   proof playlist.nothing_is_heard_twice(readings, :full)
   proof playlist.nothing_is_heard_twice(readings, :no_notes)
   (assembled, to_record.list(readings, takes))

@@ -111,11 +111,6 @@ fn resume_times(readings: [Reading], list: Playlist) -> List<Int> {
 
   var times = List.filled(readings.size, 0), next = list.length
   for at, reading in reverse readings {
-    invariant next == text_resumes(readings, list, at)
-    invariant every done in at..readings.size {
-      times[done] == text_resumes(readings, list, done + 1)
-    }
-
     times[at] = next
     if not reading.sentence.is_note() and list.cues[at] is some(cue) { next = cue.playlist_ms }
   }

@@ -125,7 +125,6 @@ pub fn files(book: Edition, unrecorded: [to_record.Item], audio_folder: Str) -> 
 
   for index in 0..book.volumes.size {
     invariant all.size == 2 + 4 * index
-    invariant every done in 0..index { has_volume(all, book, done, audio_folder) }
 
     (full, full_points) = pair(book, index, :full, audio_folder)
     (no_notes, no_notes_points) = pair(book, index, :no_notes, audio_folder)

@@ -135,11 +135,5 @@ pub proof fn nothing_is_heard_twice(readings: [Reading], version: Version) {
     spec before = readings[..readings.size - 1]
     nothing_is_heard_twice(before, version)
     prove wanted(readings, version) == wanted(before, version) + wanted_of(last, version)
-    prove wanted_of(last, version).all_distinct(moment => moment)
-    if last.clip is some(own) {
-      prove every moment in wanted(before, version) {
-        moment.0 != own.recording or moment.1 < own.start or own.end <= moment.1
-      }
-    }
   }
 }

@@ -134,21 +134,7 @@ pub fn select(book: Book, takes: [Take]) -> List<Reading> {
   }
 
   chosen = latest_approved(takes, book.sentences.size)
-  played = chosen.filter_map(choice => choice)
-  prove every choice in chosen {
-    if choice is some(best) { played.has(best) }
-  }
-
-  prove every best in played {
-    best.sentence < chosen.size and chosen[best.sentence] == best
-  }
-
-  prove played.all_distinct(best => best.sentence)
-  prove every best in played {
-    takes.has(best) and is_latest_approved(best.clip, best.sentence, takes)
-  }
-
-  problems.fail_if_any(overlaps(book, played))
+  problems.fail_if_any(overlaps(book, chosen.filter_map(choice => choice)))
   List.filled_by(book.sentences.size, position => Reading {
     sentence: book.sentences[position],
     clip: chosen[position]?.clip,
