@@ -65,22 +65,42 @@ then evened out. A section is split between two sentences only if it's too long 
 counting any headings just above it.
 
 ## What's proved, and what's tested
-These are proved of the program's own data, for any book that it accepts:
+These are proved of every run that saves a book. The proofs start at the sentences and the CSV rows
+that were read, and end at the list of files that's handed over to be saved.
+- No two sentences have the same id. Each row of the log becomes a take of the sentence that it
+  names, inside its recording, and no two takes of a sentence have the same number.
 - Each sentence gets its approved take with the highest number, or none if no take is approved.
 - Played in turn, the volumes' playlists are those takes, millisecond for millisecond, once each and
   in the book's order. The playlists without notes are the same, less the notes.
+- No millisecond of a recording plays twice, and a log is refused for an overlap only if two chosen
+  takes have one. Recordings go by their names, so two names for one file count as two recordings.
 - Clips that follow each other in a playlist and adjoin in a recording are joined.
 - Every sentence is in exactly one volume, with its notes, and no volume is over the limit.
-- A navigation point's three numbers all lead to its sentence's first millisecond, in both versions.
-- The list to record has exactly the sentences that got no take.
+- Each volume and version has two files under its own name, both made from its own playlist.
+- A navigation file's JSON has a point for each of that volume's headings, pages and sentences, in
+  order, and no other. With notes off, it leaves out the notes.
+- A point's three numbers all lead to its own sentence's first millisecond, in both versions, and it
+  has none if that sentence isn't recorded. A note's `skip_to_ms` is where the next recorded
+  sentence that isn't a note starts, or else the playlist's end.
+- contents.json has each volume's lengths and the volume of every heading and page, and says that
+  the book is complete just if every sentence has a take.
+- The list to record has exactly the sentences that got no take. The run exits with 0 only if that
+  list is empty, and with 1 only if it isn't.
 
-It's also proved that the output folder is replaced only after its contents have passed a check.
+It's also proved that a run changes files only by replacing the output folder. It does that only if
+the folder was missing, or each file in it had the name and the first bytes of one on the list of an
+earlier run's files. Making that list from the folder's contents.json is only tested. **An edit
+further down in one of those files is lost,** and so is a file that arrives between the run's last
+check and the swap (NOTES.md, questions 6 and 7).
 
 The rest is only tested:
-- Reading the inputs, passing the data from each step to the next, and writing it as M3U, JSON and
-  CSV. test/listen.py follows those files as a player would, on generated books of up to 100,000
-  sentences. They haven't been tried in a real player.
+- Reading the book's lines, the CSV and the recordings' lengths, and that valid input is accepted,
+  with no panic.
+- Writing a playlist as M3U and the list to record as CSV, the rest of that list's columns, the title
+  and the author, and getting the files onto the disk. test/listen.py follows the saved files as a
+  player would, on generated books of up to 100,000 sentences. They haven't been tried in a real
+  player.
 - That the best breaks are chosen, and that a book is refused for length only if a sentence and its
   notes can't fit. Both are compared with every possible division of small books.
-- `skip_to_ms`, the table of contents, and the refusal of chosen takes that overlap.
-- The check of the output folder, and that a crash or a second run leaves it all old or all new.
+- That an output folder which holds an input is refused, and that a crash or a second run leaves the
+  folder all old or all new.

@@ -165,7 +165,8 @@ fn main() -> u8 {
       and made == saved
   }
 
-  // It exits with 0 only if a complete book was saved, and with 1 only if a draft was.
+  // It returns 0 only if a complete book was saved, and 1 only if a draft was. That leaves out
+  // --help, for which `cli.read` ends the program.
   claim if result <= 1 {
     out_folder.replace_with returned _
       and last load returned loaded
