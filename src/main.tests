@@ -303,6 +303,19 @@ test "a copy, a folder or a playlist of mine among an earlier run's files is kep
   })
 }
 
+test "the narrator's remark in the list to record is kept" with scenarios {
+  with_example(() => {
+    write_file("log.csv", log_header)
+    expect run_command("{inputs} --out out").exit_code == 1
+    list = read_file("out/to-record.csv") else panic("no list")
+    remarked = list.replace("gryningen.", "gryningen.;Betona ö i Dalarö")
+    write_file("out/to-record.csv", remarked)
+    run = run_command("{inputs} --out out")
+    expect read_file("out/to-record.csv") == remarked
+    expect run.exit_code == 3
+  })
+}
+
 // Whether a run has begun the last file of a one-volume book, beside the folder that it replaces.
 fn has_begun_last_file() -> Bool {
   main_host().edit_disk(disk => disk.files.any((path, _) => {
