@@ -2,8 +2,8 @@
 import json
 import sim
 import server/scenarios {
-  CommandResult, check_all_or_nothing, check_concurrent, main_host, read_file, remove_file,
-  run_command, write_file,
+  CommandResult, check_all_or_nothing, check_concurrent, main_host, read_file, read_file_bytes,
+  remove_file, run_command, write_file,
 }
 
 const example_book: [u8] = embed "../example/book.txt"
@@ -313,6 +313,32 @@ test "the narrator's remark in the list to record is kept" with scenarios {
     run = run_command("{inputs} --out out")
     expect read_file("out/to-record.csv") == remarked
     expect run.exit_code == 3
+  })
+}
+
+type Edit = insert | overwrite | cut_off
+
+fn output_paths() -> List<Text> {
+  main_host().edit_disk(disk => disk.files.keys().filter(path => path.starts_with("out/")))
+}
+
+test "any change of mine to any output file is kept" (which: u8, change: Edit, from_end: u16)
+    with scenarios {
+  with_example(() => {
+    expect run_command("{inputs} --out out --volume-length 20s").exit_code == 0
+    paths = output_paths()
+    path = paths[Int(which) % paths.size]
+    var mine = read_file_bytes(path) else panic("it was just listed")
+    at = mine.size - 1 - Int(from_end) % mine.size
+    match change {
+      :insert => mine.insert(at + 1, '\n')
+      :overwrite => mine[at] ^= 1
+      :cut_off => mine.truncate(at)
+    }
+
+    write_file(path, mine)
+    expect run_command("{inputs} --out out").exit_code == 3
+    expect read_file_bytes(path) == mine
   })
 }
 
