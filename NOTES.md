@@ -16,9 +16,7 @@ SPEC.md is a short brief, so these were decided without the owner.
    inside it, is split between two sentences.
 5. **Do clips with a short pause between them adjoin?** No. Audio that the log doesn't cover could
    be a cough or a false start, so it's never played.
-6. **Does a file that the command wrote become mine if I edit it?** No. An edit further down in one
-   of its files, such as a remark in a row of to-record.csv, is lost at the next run.
-7. **May I save a file in the output folder during a run?** It isn't safe. The folder is checked
+6. **May I save a file in the output folder during a run?** It isn't safe. The folder is checked
    again once the new files are written, but a file that arrives between that check and the swap is
    lost, against rule 7. To close that gap, the command would need the right to change the folder
    above, where the audio usually is.
@@ -53,9 +51,9 @@ SPEC.md is a short brief, so these were decided without the owner.
 - A sentence that, with its notes, is longer than a volume is refused.
 - In a draft, unrecorded sentences take no time, so the volumes may move once they're recorded. A
   recorded note plays even if its sentence is missing.
-- The command takes a file for its own only if the folder's contents.json is one of its own, that
-  book has a file of this name, and the file starts as the command would have started it. So a
-  folder whose contents.json is gone is refused.
+- The command takes a file for its own only if it has the checksum that the folder's booknav.sha256
+  gives it. A file that's gone is no obstacle, but if booknav.sha256 is gone or edited, the command
+  takes none for its own.
 - The output folder's parent has to exist, and the folder can't be a link or hold an input.
 - to-record.csv has semicolons and a byte-order mark, for Swedish spreadsheets. A cell that a
   spreadsheet would run or convert starts with an apostrophe.

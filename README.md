@@ -14,7 +14,7 @@ Build it with `stet build`, which writes tmp/main. Then try the example:
 
 | Option | |
 |-|-|
-| `--out DIR` | The folder to write. It replaces an earlier run's as a whole, and refuses one that holds anything else. |
+| `--out DIR` | The folder to write. It replaces an earlier run's as a whole, and refuses one that holds anything else, or a file that you've edited. |
 | `--volume-length TIME` | The longest that a volume may be with notes on, such as `80m` or `1h30m`. The default is `10h`. |
 | `--audio PATH` | Where the recordings are, as seen from DIR. The default is `..`, the folder that holds DIR. |
 
@@ -51,6 +51,7 @@ too. Times are whole milliseconds, and a status is `approved`, `pending` or `rej
 | volume-01.full.json, volume-01.no-notes.json | Each playlist's navigation points: `headings`, `pages` and `sentences` |
 | contents.json | Which volume has each heading and page, the volumes' lengths, and `is_complete` |
 | to-record.csv | The sentences with no approved take, with the reason and where they are in the book |
+| booknav.sha256 | The files' checksums, by which the next run knows what it may replace |
 
 This is the point for page 6 with notes off. It's 9,520 ms into the playlist, which is in its second
 clip, at 14,400 ms in that clip's recording.
@@ -88,10 +89,9 @@ that were read, and end at the list of files that's handed over to be saved.
   list is empty, and with 1 only if it isn't.
 
 It's also proved that a run changes files only by replacing the output folder. It does that only if
-the folder was missing, or each file in it had the name and the first bytes of one on the list of an
-earlier run's files. Making that list from the folder's contents.json is only tested. **An edit
-further down in one of those files is lost,** and so is a file that arrives between the run's last
-check and the swap (NOTES.md, questions 6 and 7).
+the folder was missing, or each file in it had the checksum that an earlier run recorded for it.
+Writing and reading that record is only tested. **A file that's saved in the folder between the run's
+last look at it and the swap is lost** (NOTES.md, question 6).
 
 The rest is only tested:
 - Reading the book's lines, the CSV and the recordings' lengths, and that valid input is accepted,

@@ -219,7 +219,7 @@ test "never replaces a folder that holds audio or an input" with scenarios {
   with_example(() => {
     expect run_command("{inputs} --out audio") == CommandResult {
       exit_code: 3,
-      stderr: "booknav: can't save audio: it holds dag1.wav, which booknav didn't write\n",
+      stderr: "booknav: can't save audio: it holds dag1.wav, which may be yours or have your changes\n",
     }
 
     expect read_file("audio/dag1.wav") == "sound"
@@ -249,7 +249,7 @@ test "what can't be read isn't taken to be missing" with scenarios {
   with_example(() => {
     expect run_command("{inputs} --out out").exit_code == 0
     write_file("out/to-record.csv", "mine")
-    path = each("out", "out/contents.json", "out/to-record.csv")
+    path = each("out", "out/booknav.sha256", "out/contents.json", "out/to-record.csv")
     main_host().edit_disk(disk => { disk.denied = [path] })
     run = run_command("{inputs} --out out")
     main_host().edit_disk(disk => { disk.denied = [] })
@@ -264,14 +264,20 @@ test "what can't be read isn't taken to be missing" with scenarios {
 
 test "a file of mine is kept, even if it has the name of one that booknav writes" with scenarios {
   with_example(() => {
-    name = each("contents.json", "to-record.csv", "volume-01.full.m3u8", "volume-01.no-notes.json")
+    name = each(
+      "booknav.sha256",
+      "contents.json",
+      "to-record.csv",
+      "volume-01.full.m3u8",
+      "volume-01.no-notes.json",
+    )
     has_earlier_run = each(false, true)
     if has_earlier_run { expect run_command("{inputs} --out out").exit_code == 0 }
 
     write_file("out/{name}", `{"mine":1}`)
     expect run_command("{inputs} --out out") == CommandResult {
       exit_code: 3,
-      stderr: "booknav: can't save out: it holds {name}, which booknav didn't write\n",
+      stderr: "booknav: can't save out: it holds {name}, which may be yours or have your changes\n",
     }
 
     expect read_file("out/{name}") == `{"mine":1}`
@@ -296,7 +302,7 @@ test "a copy, a folder or a playlist of mine among an earlier run's files is kep
     write_file("out/{path}", contents)
     expect run_command("{inputs} --out out") == CommandResult {
       exit_code: 3,
-      stderr: "booknav: can't save out: it holds {path.cut('/').0}, which booknav didn't write\n",
+      stderr: "booknav: can't save out: it holds {path.cut('/').0}, which may be yours or have your changes\n",
     }
 
     expect read_file("out/{path}") == contents
@@ -313,6 +319,10 @@ test "the narrator's remark in the list to record is kept" with scenarios {
     run = run_command("{inputs} --out out")
     expect read_file("out/to-record.csv") == remarked
     expect run.exit_code == 3
+
+    // Once the list is moved out of the way, the folder can be replaced.
+    remove_file("out/to-record.csv")
+    expect run_command("{inputs} --out out").exit_code == 1
   })
 }
 

@@ -5,64 +5,78 @@ import error
 import file_trees
 import io
 import system
+import ./checksums
 import ./output { File }
 
-fn earlier_files(folder: io.Folder) -> Map<Text, Text> {
-  saved = folder.read(output.contents_file) catch e {
+fn earlier_checksums(folder: io.Folder) -> Map<Text, Text> {
+  saved = folder.read(checksums.file_name) catch e {
     if e.reason is :missing | :is_folder | :link | :not_file { return Map() }
     fail e
   }
 
-  output.earlier_files(saved)
+  checksums.parse(saved)
 }
 
-// Whether `name` is a plain file that starts with `start`. One that has gone since it was listed,
-// as when another run replaces the folder, passes too, since there's nothing left to lose.
-fn starts_with(folder: io.Folder, name: Str, start: Str) -> Bool {
-  claim before io.Folder.open(_, opened) { opened == name }
+// Whether `name` is a plain file with this checksum, or has gone, which leaves nothing to lose.
+fn is_unchanged(folder: io.Folder, name: Str, checksum: Str) -> Bool {
+  claim before io.Folder.read(_, opened, _) { opened == name }
   claim if succeeds and result {
-    io.Folder.open failed io.Error { reason: :missing, .. }
-      or any io.File.read_exact(_, at, _) returned bytes {
-        at == 0 and bytes is some(first) and first == start.bytes
-      }
+    io.Folder.read failed io.Error { reason: :missing, .. }
+      or any io.Folder.read(_, _, _) returned contents { checksums.of(contents) == checksum }
   }
 
-  file = folder.open(name) catch e {
+  found = folder.read(name) catch e {
     if e.reason is :missing { return true }
     if e.reason is :is_folder | :link | :not_file { return false }
     fail e
   }
 
-  file.read_exact(0, start.size) is some(found) and found == start.bytes
+  checksums.of(found) == checksum
 }
 
-// Fails if replacing the folder would remove anything but an earlier run's files.
+fn refusal(name: Str) -> error.Error {
+  error.other("it holds {name}, which may be yours or have your changes")
+}
+
+// Fails if replacing the folder would remove anything but what an earlier run wrote.
 fn check_replaceable(path: Path) {
   // It passes only a folder that's missing, or one in which every name is that of an earlier run's
-  // file, and was found to start as that file does.
+  // file, and was found to have that file's checksum.
   claim before io.Folder.open_to_read(opened) { opened == path }
   claim before io.Folder.list_names(_, below) { below == "" }
   claim if succeeds and not io.Folder.open_to_read failed io.Error { reason: :missing, .. } {
-    any earlier_files(_) returned own {
+    any earlier_checksums(_) returned own {
       any io.Folder.list_names(_, _) returned names {
         every name in names {
-          own.get(name) is some(start) and starts_with(_, name, start) returned true
+          own.get(name) is some(checksum) and is_unchanged(_, name, checksum) returned true
         }
       }
     }
   }
 
+  // It looks for added files after it has read the others, since reading takes a while.
+  claim after is_unchanged(_, _, _) returned true { fails or io.Folder.list_names called }
+  claim if succeeds and not io.Folder.open_to_read failed io.Error { reason: :missing, .. } {
+    last earlier_checksums returned own
+      and last io.Folder.list_names returned names
+      and every name in names { own.has(name) }
+  }
+
   folder = io.Folder.open_to_read(path) catch io.Error { reason: :missing, .. } { return }
-  own = earlier_files(folder)
+  own = earlier_checksums(folder)
   names = folder.list_names()
   for at, name in names {
     invariant every done in names[..at] {
-      own.get(done) is some(start) and starts_with(_, done, start) returned true
+      own.get(done) is some(checksum) and is_unchanged(_, done, checksum) returned true
     }
 
-    if own.get(name) is not some(start) or not starts_with(folder, name, start) {
-      fail error.other("it holds {name}, which booknav didn't write")
+    if own.get(name) is not some(checksum) or not is_unchanged(folder, name, checksum) {
+      fail refusal(name)
     }
+  }
+
+  for name in folder.list_names() {
+    if not own.has(name) { fail refusal(name) }
   }
 }
 
@@ -88,6 +102,7 @@ pub fn replace_with(folder: Path, files: [File]) {
   }
 
   file_trees.save_tree_with(folder, options, tree => {
+    tree.add_file(checksums.file_name, fill: add => add(checksums.record(files)))
     for file in files { tree.add_file(file.name, fill: add => add(file.contents)) }
 
     // Writing takes a while, and someone may have put a file in the old folder meanwhile.

@@ -10,7 +10,7 @@ import ./to_record
 
 pub data File { name: Text, contents: Text }
 
-pub const contents_file = "contents.json"
+const contents_file = "contents.json"
 pub const to_record_file = "to-record.csv"
 
 fn playlist_file(number: Int, version: Version) -> Text {
@@ -23,26 +23,6 @@ fn navigation_file(number: Int, version: Version) -> Text {
 
 fn volume_title(title: Str, number: Int, volume_count: Int) -> Text {
   "{title} ({number}/{volume_count})"
-}
-
-// Given what a folder's contents.json holds, returns the name of each file that was written with
-// it, and how that file starts. There are none if it isn't a table of contents that a run wrote.
-pub fn earlier_files(saved: [u8]) -> Map<Text, Text> {
-  var starts = Map<Text, Text>()
-  earlier = json.decode_strict<Contents>(saved) catch _ { return starts }
-  if earlier.volumes.is_empty() { return starts }
-
-  starts[contents_file] = "\{\n  \"title\": "
-  starts[to_record_file] = to_record.sheet([])
-  for number in 1..=earlier.volumes.size {
-    title = volume_title(earlier.title, number, earlier.volumes.size)
-    for version in Version.all {
-      starts[playlist_file(number, version)] = m3u.header(title)
-      starts[navigation_file(number, version)] = "\{\n  \"headings\": ["
-    }
-  }
-
-  starts
 }
 
 fn json_file<T: Json>(name: Str, value: T) -> File {

@@ -1,4 +1,5 @@
 import ./book
+import ./checksums
 import ./recordings { Clip }
 import ./selection { Reading }
 
@@ -15,18 +16,7 @@ fn files_of(title: Str, volume_count: Size) -> List<File> {
 
 test "the next run knows all of a run's files, and no others" {
   written = files_of(each("T", `"Ön" \ {1}`), each(1, 2, 101))
-  own = earlier_files(written[0].contents)
-  expect own.keys() == written.map(file => file.name)
-  expect written.all(file => file.contents.starts_with(own[file.name]))
-}
-
-test "another program's table of contents vouches for no file" {
-  saved = each(
-    "",
-    `{"title": "T"}`,
-    `{"title": "T", "is_complete": true}`,
-    files_of("T", 1)[0].contents.replace(`"is_complete"`, `"mine": 1, "is_complete"`),
-  )
-
-  expect earlier_files(saved).is_empty()
+  own = checksums.parse(checksums.record(written))
+  expect own.size == written.size + 1 and own.has(checksums.file_name)
+  expect written.all(file => own[file.name] == checksums.of(file.contents))
 }

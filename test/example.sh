@@ -27,14 +27,14 @@ test "$code" = 3
 echo sound | diff - dag1.wav
 
 # Nor is one that holds a link or a pipe, whatever its name.
-for name in contents.json volume-01.full.m3u8; do
+for name in booknav.sha256 contents.json volume-01.full.m3u8; do
   for make in "ln -s ../fyren/$name" mkfifo; do
     rm "piped/$name"
     $make "piped/$name"
     code=0
     "$PROGRAM" book.txt recordings.csv log.csv --out piped 2> errors || code=$?
     test "$code" = 3
-    echo "booknav: can't save piped: it holds $name, which booknav didn't write" | diff - errors
+    echo "booknav: can't save piped: it holds $name, which may be yours or have your changes" | diff - errors
   done
   rm "piped/$name"
   cp "fyren/$name" piped

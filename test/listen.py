@@ -124,7 +124,7 @@ def check(book, limit):
 
     contents = json.loads(read("contents.json"))
     assert contents["is_complete"] == (not unrecorded)
-    assert len(os.listdir("out")) == 2 + 4 * len(contents["volumes"])
+    assert len(os.listdir("out")) == 3 + 4 * len(contents["volumes"])
     done, headings, pages = 0, [], []
     for number, volume in enumerate(contents["volumes"], 1):
         stem = f"volume-{number:02}"
