@@ -391,6 +391,11 @@ test "whatever fails, the output is all old or all new" with scenarios {
 
 test "two runs at once act as if one ran after the other" with scenarios {
   with_example(() => {
+    has_earlier_run = each(false, true)
+    if has_earlier_run {
+      expect run_command("{inputs} --out out --volume-length 15s").exit_code == 0
+    }
+
     check_concurrent("{inputs} --out out --volume-length 20s", "{inputs} --out out", busy: [
       "it's busy",
     ])
