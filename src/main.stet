@@ -4,6 +4,7 @@
 
 import cli
 import error
+import file_trees
 import io
 import system
 import ./book
@@ -21,6 +22,9 @@ import ./volumes
 
 // The only change that a run makes to any file is to replace the output folder.
 claim never uses files except [files.read, out_folder.replace_with]
+
+// A folder is looked into only during the save, which keeps other runs from replacing it meanwhile.
+claim before io.Folder.open_to_read(_) inside file_trees.save_tree_with { true }
 
 // Writes a talking book's playlists and navigation from its text and the narrator's timings.
 data Options {
