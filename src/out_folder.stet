@@ -81,11 +81,12 @@ fn check_replaceable(path: Path) {
 }
 
 pub fn replace_with(folder: Path, files: [File]) {
-  claim before file_trees.save_tree_with(replaced, _, _) { check_replaceable(replaced) returned _ }
+  claim before file_trees.save_tree_with(replaced, _, _) { replaced == folder }
   claim if succeeds {
-    check_replaceable.calls.size == 2 and check_replaceable never failed
+    file_trees.save_tree_with returned _ and check_replaceable returned _
   }
 
+  claim file_trees.save_tree_with.calls.size <= 1
   claim before check_replaceable(checked) { checked == folder }
   claim never uses files except [
     files.read,
@@ -93,7 +94,6 @@ pub fn replace_with(folder: Path, files: [File]) {
     file_trees.TreeWriter.add_file,
   ]
 
-  check_replaceable(folder)
   options = system.TreeOptions {
     max_total_bytes: Size.largest(),
     max_entries: Size.largest(),
@@ -102,10 +102,15 @@ pub fn replace_with(folder: Path, files: [File]) {
   }
 
   file_trees.save_tree_with(folder, options, tree => {
+    // The save swaps the folders only if this succeeds.
+    claim if succeeds {
+      check_replaceable returned _ and check_replaceable never failed
+    }
+
     tree.add_file(checksums.file_name, fill: add => add(checksums.record(files)))
     for file in files { tree.add_file(file.name, fill: add => add(file.contents)) }
 
-    // Writing takes a while, and someone may have put a file in the old folder meanwhile.
+    // This comes last, since someone may add to the old folder while the new one is written.
     check_replaceable(folder)
   })
 }
