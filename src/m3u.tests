@@ -24,3 +24,13 @@ test "times are written to the millisecond" {
 
     """
 }
+
+test "a # in a recording's name doesn't cut its address short" {
+  list = Playlist {
+    clips: [Clip { recording: "Ljud 1#01.wav", start: 0, end: 1 }],
+    cues: [],
+    length: 1,
+  }
+
+  expect text(list, "Bok", "..").lines().last() == "../Ljud 1%2301.wav"
+}
