@@ -8,8 +8,12 @@ import csv
 import json
 import os
 import random
+import string
 import subprocess
 from dataclasses import dataclass
+from urllib.parse import unquote, urljoin, urlsplit
+
+AUDIO = "ljud #1 %41?"
 
 
 @dataclass
@@ -19,6 +23,11 @@ class Sentence:
     text: str
     pages: list
     take: tuple = None  # the latest approved one, as (recording, start, end)
+
+
+def odd_name(rng):
+    pieces = [*string.punctuation.replace("/", " "), "%20", "ö"]
+    return f"omtag/å{''.join(rng.choices(pieces, k=6))}.wav"
 
 
 def generate(rng, size, chance_of_draft):
@@ -34,7 +43,7 @@ def generate(rng, size, chance_of_draft):
         book.append(Sentence(f"m{number}", kind, f'Här är "{number}"; <&> \\ slut.', pages))
         lines.append(f"{kind} {book[-1].id} {book[-1].text}")
 
-    lengths, log = {"dag 1.wav": 0, "omtag/å.wav": 0}, []
+    lengths, log = {"dag 1.wav": 0, odd_name(rng): 0}, []
     for sentence in book:
         statuses = rng.choices(["approved", "pending", "rejected"], k=rng.choice([0, 0, 0, 1, 3]))
         if rng.random() >= chance_of_draft:
@@ -71,7 +80,8 @@ def read_playlist(name):
         if line.startswith("#EXTVLCOPT:"):
             times.append(int(line.split("=")[1].replace(".", "")))
         elif not line.startswith("#"):
-            clips.append((line.removeprefix("../"), *times))
+            path = unquote(urlsplit(urljoin(f"file:///out/{name}", line)).path)
+            clips.append((os.path.relpath(path, f"/{AUDIO}"), *times))
             times = []
     return clips
 
@@ -116,7 +126,8 @@ def check_version(stem, sentences):
 
 def check(book, limit):
     command = [os.environ["PROGRAM"], "book.txt", "recordings.csv", "log.csv", "--out", "out"]
-    run = subprocess.run([*command, "--volume-length", f"{limit}ms"], capture_output=True)
+    options = ["--volume-length", f"{limit}ms", "--audio", f"../{AUDIO}"]
+    run = subprocess.run([*command, *options], capture_output=True)
     unrecorded = [(s.id, s.text) for s in book if not s.take]
     assert run.returncode == (1 if unrecorded else 0), run.stderr
     rows = csv.DictReader(read("to-record.csv").splitlines(), delimiter=";")
