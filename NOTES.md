@@ -5,7 +5,8 @@ SPEC.md is a short brief, so these were decided without the owner.
 
 1. **Which players have to read the files?** The brief names no format. Playlists are M3U with
    VLC's start and stop options, and navigation is JSON. They aren't DAISY or EPUB, which a
-   library's own players may need.
+   library's own players may need. VLC is taken to read a playlist's entry as a URL. That hasn't been
+   tried, and it matters for a recording with `%`, `#` or `?` in its path.
 2. **What should happen while sentences are still unrecorded?** They can't play exactly once. The
    command writes a draft without them, marks it as incomplete and exits with 1. Their navigation
    points have no start, so that none lands on the wrong sentence.
@@ -42,6 +43,7 @@ SPEC.md is a short brief, so these were decided without the owner.
 - Two chosen takes may not share any audio. Takes that aren't played may.
 - Ids and recording names have to match exactly. A recording's name is a path inside the audio
   folder, with no `.` or `..` in it.
+- A playlist writes `%`, `#` and `?` in a path as `%25`, `%23` and `%3F`, as in a URL.
 - The recordings may add up to 2^53 - 1 ms, which is the most that JSON readers hold exactly.
 - Several pages may land on one sentence, as blank pages do, and a page's number may be any text and
   may repeat. A page with no heading or sentence after it is refused.
