@@ -401,3 +401,21 @@ test "two runs at once act as if one ran after the other" with scenarios {
     ])
   })
 }
+
+test "ditto marks in the log don't hide a retake" with scenarios {
+  with_example(() => {
+    write_file("book.txt", "title T\ns a A.")
+    log = [
+      "sentence,take,recording,start_ms,end_ms,status,narrator",
+      "a,1,dag1.wav,0,5,rejected,Karin",
+      `a,2,dag1.wav,5,10,approved,"`,
+      `a,3,omtag.wav,0,5,approved,"`,
+    ]
+
+    write_file("log.csv", log.join("\n"))
+    expect run_command("{inputs} --out out") == CommandResult {
+      exit_code: 2,
+      stderr: "log.csv:3: a quote opens a cell that takes in what looks like another row\n",
+    }
+  })
+}
