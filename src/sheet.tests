@@ -1,0 +1,25 @@
+type Remark = empty | plain | ditto | opening_quote | closing_quote
+type Remarks = List<Remark> where it.size <= 5
+
+fn typed(remark: Remark) -> Str { ["", "bra", `"`, `"bra`, `bra"`][Int(remark)] }
+
+test "rows that were typed by hand are all read, or else refused" (remarks: Remarks) {
+  separator = each(",", ";")
+  remark_at = each(0..3)
+  var header: List<Text> = ["name", "ms"]
+  header.insert(remark_at, "remark")
+  var file = header.join(separator), expected = List<Row>()
+  for at, remark in remarks {
+    var cells: List<Text> = ["r{at}", "{at}"]
+    expected.push(Row { line: at + 2, cells })
+    cells.insert(remark_at, typed(remark))
+    file.add("\n{cells.join(separator)}")
+  }
+
+  found = rows(file, ["name", "ms"]) catch _ {
+    expect file.contains(`"`)
+    return
+  }
+
+  expect found == expected
+}
