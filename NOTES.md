@@ -39,6 +39,8 @@ SPEC.md is a short brief, so these were decided without the owner.
   the first bad file, in the order book, recordings, log.
 - Every row of the log has to name a sentence of the book and fit inside a listed recording, even if
   its take was rejected.
+- A quoted cell may run over several lines, but not if two of those look like rows, with a cell for
+  each column and a whole number in one. A stray quote, such as a ditto mark, would hide a retake.
 - A take includes its start and not its end, so one may start where another ends.
 - Two chosen takes may not share any audio. Takes that aren't played may.
 - Ids and recording names have to match exactly. A recording's name is a path inside the audio

@@ -15,8 +15,22 @@ pub fn rows(file: Str, columns: [Text]) -> List<Row> {
   }
 }
 
+// A stray quote, such as a ditto mark, joins all the lines up to the next quote into one row.
+// That's valid CSV, but unlike the lines of a long remark, each has a whole row's cells, and a
+// number.
+fn holds_several_rows(row: [Text], separator: csv.Separator) -> Bool {
+  unquoted = row.join("{Char(separator)}")
+  whole_rows = unquoted.lines().count(line => {
+    cells = line.split(separator).list()
+    cells.size >= row.size and cells.any(cell => unicode.trim(cell).parse_digits(10) is not none)
+  })
+
+  whole_rows > 1
+}
+
 fn read_rows(file: Str, columns: [Text]) -> List<Row> {
-  var reader = csv.named_reader(file, csv.guess_separator(file))
+  separator = csv.guess_separator(file)
+  var reader = csv.named_reader(file, separator)
   reader.rename_columns(name => unicode.trim(name).lower_ascii())
   missing = columns.filter(name => not reader.names.has(name))
   problems.fail_if_any(missing.map(name => Problem {
@@ -27,6 +41,11 @@ fn read_rows(file: Str, columns: [Text]) -> List<Row> {
   var found = List<Row>()
   while reader.next() {
     if reader.row.all(cell => cell.is_blank()) { continue }
+    if holds_several_rows(reader.row, separator) {
+      message = "a quote opens a cell that takes in what looks like another row"
+      fail Problems { all: [problems.at(reader.line, message)] }
+    }
+
     cells: List<Text> = columns.map(name => {
       copy unicode.trim(reader.get(name) else panic("a missing column was refused above"))
     })

@@ -23,3 +23,9 @@ test "rows that were typed by hand are all read, or else refused" (remarks: Rema
 
   expect found == expected
 }
+
+test "a spreadsheet's remark may have several lines" {
+  remark = each("hosta\nta om", "hosta\r\nlågt, brus, ta om", "se sidan\n12, 13")
+  expect rows("name,ms,remark\na,1,\"{remark}\"\nb,2,", ["name"])
+    == [Row { line: 2, cells: ["a"] }, Row { line: 4, cells: ["b"] }]
+}
