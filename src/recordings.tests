@@ -41,3 +41,12 @@ test "reports a missing column and broken CSV" {
   expect mistakes_in("") == ["no column is named recording", "no column is named length_ms"]
   expect mistakes_in("recording,length_ms\n\"a,1\n") == ["2: a quote isn't closed"]
 }
+
+test "two columns of remarks, or commas in one's name, don't get a sheet refused" {
+  file = each(
+    "recording;length_ms;Kommentar;Kommentar\na.wav;1500;;",
+    "recording;length_ms;Studio, rum, dag, tid\na.wav;1500;A, B, måndag, fm",
+  )
+
+  expect mistakes_in(file) == []
+}
