@@ -29,3 +29,21 @@ test "a spreadsheet's remark may have several lines" {
   expect rows("name,ms,remark\na,1,\"{remark}\"\nb,2,", ["name"])
     == [Row { line: 2, cells: ["a"] }, Row { line: 4, cells: ["b"] }]
 }
+
+type Filler = empty | word | commas | semicolons | bars | tabs
+type Fillers = List<(Filler, u8)> where it.size <= 3
+
+test "other columns make no difference, whatever they hold" (fillers: Fillers) {
+  separator = each(",", ";")
+  var header: List<Text> = ["name", "ms"], cells: List<Text> = ["a", "1"]
+  for (filler, place) in fillers {
+    text = ["", "a", "a,b,c,d,e,f", "a;b;c;d;e;f", "a|b|c|d|e|f", "a\tb\tc\td\te\tf"][Int(filler)]
+    cell = if text.contains(separator) { "\"{text}\"" } else { "{text}" }
+    at = Int(place) % (header.size + 1)
+    header.insert(at, cell)
+    cells.insert(at, cell)
+  }
+
+  expect rows("{header.join(separator)}\n{cells.join(separator)}", ["name", "ms"])
+    == [Row { line: 2, cells: ["a", "1"] }]
+}
