@@ -8,7 +8,7 @@ import ./problems { Problem, Problems }
 pub data Row { line: Int, cells: List<Text> }
 
 // Finds `columns` by name, and ignores any others. Swedish spreadsheets separate cells with
-// semicolons, so the separator is guessed.
+// semicolons, so the separator is the one that finds the most of `columns`.
 pub fn rows(file: Str, columns: [Text]) -> List<Row> {
   read_rows(file, columns) catch csv.ParseError(e) {
     fail Problems { all: [problems.at(e.line, "{e.kind.message()}")] }
@@ -28,28 +28,51 @@ fn holds_several_rows(row: [Text], separator: csv.Separator) -> Bool {
   whole_rows > 1
 }
 
+fn read_names(edit reader: csv.Reader) -> List<Text> {
+  if not reader.next() { return [] }
+  reader.row.map(name => unicode.trim(name).lower_ascii())
+}
+
+const separators: [csv.Separator; 4] = [',', ';', '\t', '|']
+
+fn find_separator(file: Str, columns: [Text]) -> csv.Separator {
+  separators.max_by(separator => {
+    var reader = csv.reader(file, separator)
+
+    // The wrong separator can make a header's quotes look misplaced.
+    names = read_names(edit reader) catch _ { return -1 }
+    columns.count(column => names.has(column))
+  }) else panic("there are separators to try")
+}
+
 fn read_rows(file: Str, columns: [Text]) -> List<Row> {
-  separator = csv.guess_separator(file)
-  var reader = csv.named_reader(file, separator)
-  reader.rename_columns(name => unicode.trim(name).lower_ascii())
-  missing = columns.filter(name => not reader.names.has(name))
+  separator = find_separator(file, columns)
+  var reader = csv.reader(file, separator)
+  names = read_names(edit reader)
+  missing = columns.filter(name => not names.has(name))
   problems.fail_if_any(missing.map(name => Problem {
     line: none,
     message: "no column is named {name}",
   }))
 
+  if names.count(name => columns.has(name)) > columns.size {
+    fail csv.ParseError { line: reader.line, kind: :duplicate_column }
+  }
+
+  positions = columns.map(name => names.find(name) else panic("a missing column was refused above"))
   var found = List<Row>()
   while reader.next() {
+    if reader.row.size != names.size {
+      fail csv.ParseError { line: reader.line, kind: :wrong_cell_count }
+    }
+
     if reader.row.all(cell => cell.is_blank()) { continue }
     if holds_several_rows(reader.row, separator) {
       message = "a quote opens a cell that takes in what looks like another row"
       fail Problems { all: [problems.at(reader.line, message)] }
     }
 
-    cells: List<Text> = columns.map(name => {
-      copy unicode.trim(reader.get(name) else panic("a missing column was refused above"))
-    })
-
+    cells: List<Text> = positions.map(at => copy unicode.trim(reader.row[at]))
     found.push(Row { line: reader.line, cells })
   }
 

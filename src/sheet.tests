@@ -1,3 +1,5 @@
+import ./helpers { mistakes }
+
 type Remark = empty | plain | ditto | opening_quote | closing_quote
 type Remarks = List<Remark> where it.size <= 5
 
@@ -46,4 +48,21 @@ test "other columns make no difference, whatever they hold" (fillers: Fillers) {
 
   expect rows("{header.join(separator)}\n{cells.join(separator)}", ["name", "ms"])
     == [Row { line: 2, cells: ["a", "1"] }]
+}
+
+test "a sheet is refused if it's unclear which cell is meant" {
+  cases = [
+    ("name,ms, MS\na,1,2", "1: two columns have the same name"),
+    ("name,ms\na,1,5", "2: a row has a different number of cells than the header"),
+    ("name,remark,ms\na,1", "2: a row has a different number of cells than the header"),
+  ]
+
+  (file, mistake) = cases[each(0..3)]
+  expect mistakes(() => { _ = rows(file, ["name", "ms"]) }) == [mistake]
+}
+
+test "a header's names may be quoted, with any separator" {
+  file = "\"name\" \"ms\"\na 1".replace(" ", each(",", ";", "\t", "|"))
+  expect rows(file, ["ms"]) == [Row { line: 2, cells: ["1"] }]
+  expect mistakes(() => { _ = rows(file, ["take"]) }) == ["no column is named take"]
 }
