@@ -18,9 +18,15 @@ SPEC.md is a short brief, so these were decided without the owner.
 5. **Do clips with a short pause between them adjoin?** No. Audio that the log doesn't cover could
    be a cough or a false start, so it's never played.
 6. **May I save a file in the output folder during a run?** It isn't safe. The folder is checked
-   again once the new files are written, but a file that arrives between that check and the swap is
-   lost, against rule 7. To close that gap, the command would need the right to change the folder
+   once the new files are written, but a file that's added or edited between that check and the swap
+   is lost, against rule 7. To close that gap, the command would need the right to change the folder
    above, where the audio usually is.
+7. **Does a short volume matter?** It's allowed. Each volume aims at an even share of the rest of the
+   book, so with 80-minute volumes, a chapter of 82 before nine of 79 is split into 72 and 10.
+   Weighing all the breaks together would give 41 and 41, but would move breaks in existing books.
+8. **Can one recording be listed under two names?** They count as two recordings, as `a.wav` and
+   `A.wav` do, or two encodings of å, even on a disk where they're one file. An overlap between them
+   then goes unnoticed. Such names could be refused, though on other disks they're different files.
 
 ## Rules that must always hold
 1. With notes on, I hear every recorded sentence exactly once, in the book's order, and nothing else.

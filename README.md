@@ -19,7 +19,8 @@ Build it with `stet build`, which writes tmp/main. Then try the example:
 | `--audio PATH` | Where the recordings are, as seen from DIR. The default is `..`, the folder that holds DIR. |
 
 It exits with 0 for a complete book, 1 for a draft that has sentences still to record, 2 for a
-mistake in an input or an option, and 3 if the output can't be saved.
+mistake in an input or an option, and 3 if the output can't be saved. If the book is saved but the
+table can't be printed, it may exit with 101, or with 141 for a closed pipe.
 
 ## The inputs
 All three are UTF-8. **The book** has one item on each line. The word after `h1` to `h6`, `s` or
@@ -61,9 +62,10 @@ clip, at 14,400 ms in that clip's recording.
 A heading also has its `level`. A note has `skip_to_ms`, the place in the playlist where the text
 goes on. In a draft, a point whose sentence isn't recorded has no `start`.
 
-Volumes break at the most important headings that will do, even if that takes more volumes, and are
-then evened out. A section is split between two sentences only if it's too long for a volume,
-counting any headings just above it.
+Volumes break at the most important headings that will do, even if that takes more volumes. Among
+equally good breaks, each volume ends at the one that's nearest to an even share of what's left. A
+section is split between two sentences only if it's too long for a volume, counting any headings
+just above it.
 
 ## What's proved, and what's tested
 These are proved of every run that saves a book. The proofs start at the sentences and the CSV rows
@@ -90,8 +92,8 @@ that were read, and end at the list of files that's handed over to be saved.
 
 It's also proved that a run changes files only by replacing the output folder. It does that only if
 the folder was missing, or each file in it had the checksum that an earlier run recorded for it.
-Writing and reading that record is only tested. **A file that's saved in the folder between the run's
-last look at it and the swap is lost** (NOTES.md, question 6).
+Computing the checksums, and writing and reading that record, is only tested. **A file that's saved
+in the folder between the run's last look at it and the swap is lost** (NOTES.md, question 6).
 
 The rest is only tested:
 - Reading the book's lines, the CSV and the recordings' lengths, and that valid input is accepted,

@@ -15,8 +15,8 @@ pub type Recordings { lengths: Map<Text, Int> }
 
 pub fn Recordings.length_of(self, name: Str) -> Int? { @lengths.get(name) }
 
-// Leaving out "./a.wav" and the like gives each file one name, which the check for overlapping
-// takes relies on.
+// The check for overlapping takes goes by names, so "./a.wav" can't be another name for "a.wav".
+// Links and disks that ignore case can still give a file two (NOTES.md, question 8).
 fn is_plain_path(name: Str) -> Bool {
   not problems.has_control_character(name)
     and name.split('/').all(part => part is not "" | "." | "..")
