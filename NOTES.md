@@ -1,32 +1,11 @@
 # Notes
 
 ## Open questions
-SPEC.md is a short brief, so these were decided without the owner.
-
-1. **Which players have to read the files?** The brief names no format. Playlists are M3U with
-   VLC's start and stop options, and navigation is JSON. They aren't DAISY or EPUB, which a
-   library's own players may need. VLC is taken to read a playlist's entry as a URL. That hasn't been
-   tried, and it matters for a recording with `%`, `#` or `?` in its path.
-2. **What should happen while sentences are still unrecorded?** They can't play exactly once. The
-   command writes a draft without them, marks it as incomplete and exits with 1. Their navigation
-   points have no start, so that none lands on the wrong sentence.
-3. **Which take is the latest?** The one with the highest take number, wherever it is in the log.
-   Two rows with the same sentence and take number are refused, since either could be meant.
-4. **How long is a volume?** At most 10 hours with notes on, unless the producer gives another
-   length. That's taken to be a disc's capacity, so a section that's longer, and has no heading
-   inside it, is split between two sentences.
-5. **Do clips with a short pause between them adjoin?** No. Audio that the log doesn't cover could
-   be a cough or a false start, so it's never played.
-6. **May I save a file in the output folder during a run?** It isn't safe. The folder is checked
-   once the new files are written, but a file that's added or edited between that check and the swap
-   is lost, against rule 7. To close that gap, the command would need the right to change the folder
-   above, where the audio usually is.
-7. **Does a short volume matter?** It's allowed. Each volume aims at an even share of the rest of the
-   book, so with 80-minute volumes, a chapter of 82 before nine of 79 is split into 72 and 10.
-   Weighing all the breaks together would give 41 and 41, but would move breaks in existing books.
-8. **Can one recording be listed under two names?** They count as two recordings, as `a.wav` and
-   `A.wav` do, or two encodings of å, even on a disk where they're one file. An overlap between them
-   then goes unnoticed. Such names could be refused, though on other disks they're different files.
+1. **Do your players follow an escaped name?** No file has been tried in a real player. A DAISY
+   `src` is a URL, so `dag 1/ö.wav` is written `dag%201/%C3%B6.wav`, which an old player may not
+   decode. VLC is taken to read a playlist's entry as a URL too.
+2. **Does "upper or lower case" allow a mix?** It's taken to, so `a.Wav` is accepted and page `Xiv`
+   is a front page.
 
 ## Rules that must always hold
 1. With notes on, I hear every recorded sentence exactly once, in the book's order, and nothing else.
@@ -38,9 +17,21 @@ SPEC.md is a short brief, so these were decided without the owner.
    notes are on or off.
 6. Every sentence that I can't hear yet is on the list of sentences to record.
 7. The command never changes or removes my audio or any other file of mine, and never leaves a mix
-   of old and new output.
+   of old and new output. A file of mine inside a DAISY folder is as safe as one beside it.
+8. Played through, the DAISY volumes give me just the audio of the playlists, with notes on or off.
+9. In any DAISY volume, every heading, page and note takes me to the right volume and to its own
+   sentence's first millisecond.
 
 ## Other rules
+- Known limit of rule 7, which the owner accepts: a file that's added or edited between the run's
+  last check of the output folder and the swap is lost.
+- Known limit of rule 1, which the owner accepts: two names for one file, such as `a.wav` and
+  `A.wav` on some disks, count as two recordings, so an overlap between them goes unnoticed.
+- The latest take is the one with the highest number, wherever it is in the log. Two rows with the
+  same sentence and take number are refused.
+- Clips with a pause between them don't adjoin. Audio that the log doesn't cover is never played.
+- A volume may be short: with 80-minute volumes, a chapter of 82 before nine of 79 is split into 72
+  and 10.
 - A mistake in an input stops the run before anything is written. The mistakes reported are those of
   the first bad file, in the order book, recordings, log.
 - Every row of the log has to name a sentence of the book and fit inside a listed recording, even if
@@ -67,3 +58,15 @@ SPEC.md is a short brief, so these were decided without the owner.
 - The output folder's parent has to exist, and the folder can't be a link or hold an input.
 - to-record.csv has semicolons and a byte-order mark, for Swedish spreadsheets. A cell that a
   spreadsheet would run or convert starts with an apostrophe.
+- A repeated `identifier`, `language`, `publisher` or `date`, and a date that isn't a real day, are
+  mistakes with or without `--daisy`.
+- With `--daisy`, even a draft needs those four lines, an h1 as its first sentence, no heading over
+  one level deeper than the previous one, and .wav, .mp2 or .mp3 for every chosen take. A recording
+  of another kind is reported once, as a mistake in the log.
+- A draft gets no DAISY folders, and like any run it removes those of the run before.
+- In DAISY, page `0` has a leading 0, so it's a special page. A normal page may have any number of
+  digits.
+- The ids in DAISY files come from a sentence's place, and never from the book's own ids.
+- XML can't hold U+FFFE or U+FFFF, so the DAISY files have U+FFFD in their place.
+- A DAISY number takes more digits when it needs them, as in daisy-100, 10000.smil and 100:00:00.000.
+- A folder inside the output folder is the command's own only if booknav.sha256 lists a file in it.

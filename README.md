@@ -93,7 +93,7 @@ that were read, and end at the list of files that's handed over to be saved.
 It's also proved that a run changes files only by replacing the output folder. It does that only if
 the folder was missing, or each file in it had the checksum that an earlier run recorded for it.
 Computing the checksums, and writing and reading that record, is only tested. **A file that's saved
-in the folder between the run's last look at it and the swap is lost** (NOTES.md, question 6).
+in the folder between the run's last look at it and the swap is lost** (a known limit in NOTES.md).
 
 The rest is only tested:
 - Reading the book's lines, the CSV and the recordings' lengths, and that valid input is accepted,
