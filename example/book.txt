@@ -1,5 +1,9 @@
 title Fyren på Måsskär
 author Karin Exempel
+identifier C90001
+language sv
+publisher Exempelbiblioteket
+date 2026-11-30
 
 page 5
 h1 k1 Överfarten

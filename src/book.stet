@@ -1,5 +1,6 @@
 // The book's structure, and the reader of its text file. README.md describes that file.
 
+import time
 import unicode
 import ./problems { Problem }
 
@@ -29,9 +30,18 @@ pub spec fn has_notes_in_place(sentences: [Sentence]) -> Bool {
   }
 }
 
+// What a library's catalog says of the book, which only DAISY needs.
+pub data Catalog {
+  identifier: Text? = none,
+  language: Text? = none,
+  publisher: Text? = none,
+  date: Text? = none,  // a real day, as YYYY-MM-DD
+}
+
 pub type Book {
   pub readonly title: Text,
   pub readonly author: Text?,
+  pub readonly catalog: Catalog,
   pub readonly sentences: List<Sentence>,
 }
   claim @sentences.size > 0
@@ -41,6 +51,7 @@ pub type Book {
 type Reader {
   title: Text? = none,
   author: Text? = none,
+  catalog: Catalog = Catalog {},
   sentences: List<Sentence> = [],
   line_by_id: Map<Text, Int> = Map(),
   waiting_pages: List<(Text, Int)> = [],  // each page that has no sentence yet, and its line
@@ -100,14 +111,24 @@ fn Reader.add_line(edit self, text: Str, line: Int) {
   if role_for(keyword) is some(role) { return @add_sentence(role, rest, line) }
 
   match keyword {
-    "title" | "author" | "page" if rest.is_empty() => {
+    "title" | "author" | "identifier" | "language" | "publisher" | "page" if rest.is_empty() => {
       fail problems.at(line, "expected something after {keyword}")
     }
     "title" => set_once(edit @title, keyword, rest, line)
     "author" => set_once(edit @author, keyword, rest, line)
+    "identifier" => set_once(edit @catalog.identifier, keyword, rest, line)
+    "language" => set_once(edit @catalog.language, keyword, rest, line)
+    "publisher" => set_once(edit @catalog.publisher, keyword, rest, line)
+    "date" if time.Date.parse(rest) is none => {
+      fail problems.at(line, "the date has to be a real day, as YYYY-MM-DD, not \"{rest}\"")
+    }
+    "date" => set_once(edit @catalog.date, keyword, rest, line)
     "page" => @waiting_pages.push((rest, line))
     else => {
-      fail problems.at(line, "expected title, author, page, h1 to h6, s or note, not \"{keyword}\"")
+      fail problems.at(
+        line,
+        "expected title, author, identifier, language, publisher, date, page, h1 to h6, s or note, not \"{keyword}\"",
+      )
     }
   }
 }
@@ -135,5 +156,5 @@ pub fn parse(file: Str) -> Book {
 
   problems.fail_if_any(found)
   title = reader.title else panic("a missing title was refused above")
-  Book { title, author: reader.author, sentences: reader.sentences }
+  Book { title, author: reader.author, catalog: reader.catalog, sentences: reader.sentences }
 }

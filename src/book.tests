@@ -9,6 +9,10 @@ test "reads headings, sentences, notes and pages" {
     # A comment.
     title Röda rummet
     author August Strindberg
+    identifier C 1879
+    language sv
+    publisher Seligmann & Co
+    date 2024-02-29
 
     page iv
     page 5
@@ -20,6 +24,12 @@ test "reads headings, sentences, notes and pages" {
   expect parse(file) == Book {
     title: "Röda rummet",
     author: "August Strindberg",
+    catalog: Catalog {
+      identifier: "C 1879",
+      language: "sv",
+      publisher: "Seligmann & Co",
+      date: "2024-02-29",
+    },
     sentences: [
       Sentence { id: "k1", role: :heading(1), text: "Första kapitlet", pages: ["iv", "5"] },
       Sentence { id: "a1", role: :body, text: "Det var en  afton." },
@@ -43,7 +53,7 @@ test "reports every bad line" {
     "2: a note has to follow the sentence that it belongs to",
     "4: the id \"a\" is already used on line 3",
     "5: expected an id and then the text",
-    "6: expected title, author, page, h1 to h6, s or note, not \"h7\"",
+    "6: expected title, author, identifier, language, publisher, date, page, h1 to h6, s or note, not \"h7\"",
     "7: expected something after page",
     "8: the book already has its title",
     "9: the line has a control character",
@@ -54,4 +64,27 @@ test "refuses an empty book, and a page with nothing to land on" {
   expect mistakes_in("") == ["the book has no title", "the book has no sentences"]
   expect mistakes_in("title T\ns a A.\npage 2\nnote n N.")
     == ["3: page 2 has no heading or sentence after it to land on"]
+}
+
+test "a catalog line comes at most once, and has a value" {
+  keyword = each("identifier", "language", "publisher", "date")
+  line = "{keyword} 2026-11-30\n"
+  expect mistakes_in("title T\n{line}s a A.\n{line}") == ["4: the book already has its {keyword}"]
+  expect mistakes_in("title T\n{keyword}\ns a A.").map(mistake => mistake[..2]) == ["2:"]
+}
+
+test "the date is a real day" {
+  date = each(
+    "2026-02-29",
+    "2100-02-29",
+    "2026-11-31",
+    "2026-13-01",
+    "2026-00-10",
+    "2026-1-30",
+    "+026-11-30",
+    "20261130",
+    "2026-11-30 12:00",
+  )
+  expect mistakes_in("title T\ndate {date}\ns a A.")
+    == ["2: the date has to be a real day, as YYYY-MM-DD, not \"{date}\""]
 }
