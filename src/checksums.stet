@@ -31,3 +31,19 @@ pub fn parse(saved: [u8]) -> Map<Text, Text> {
   by_name[file_name] = of(saved)
   by_name
 }
+
+pub spec fn has_file_in(by_name: Map<Text, Text>, folder: Str) -> Bool {
+  any name, _ in by_name { name.starts_with(folder) and name.get(folder.size) == '/' }
+}
+
+// Returns the folders that the run made, which are those that hold its files.
+pub fn folders(by_name: Map<Text, Text>) -> Set<Text> {
+  claim every folder in result { has_file_in(by_name, folder) }
+
+  var found = Set<Text>()
+  for name, _ in by_name {
+    if name.cut('/') is (folder, some(_)) { found.add(folder) }
+  }
+
+  found
+}

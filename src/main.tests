@@ -5,6 +5,7 @@ import server/scenarios {
   CommandResult, check_all_or_nothing, check_concurrent, main_host, read_file, read_file_bytes,
   remove_file, run_command, write_file,
 }
+import ./checksums
 
 const example_book: [u8] = embed "../example/book.txt"
 const example_recordings: [u8] = embed "../example/recordings.csv"
@@ -323,6 +324,60 @@ test "the narrator's remark in the list to record is kept" with scenarios {
     // Once the list is moved out of the way, the folder can be replaced.
     remove_file("out/to-record.csv")
     expect run_command("{inputs} --out out").exit_code == 1
+  })
+}
+
+// Leaves the output of an earlier run that wrote a DAISY folder.
+fn write_earlier_daisy() {
+  earlier = [output.File { name: "daisy-01/ncc.html", contents: "<html/>" }]
+  write_file("out/daisy-01/ncc.html", "<html/>")
+  write_file("out/booknav.sha256", checksums.record(earlier))
+}
+
+test "an earlier run's DAISY folder is replaced, even if I've emptied it" with scenarios {
+  with_example(() => {
+    write_earlier_daisy()
+    if each(false, true) { remove_file("out/daisy-01/ncc.html") }
+    expect run_command("{inputs} --out out").exit_code == 0
+    expect output_paths().all(path => not path.contains("daisy"))
+  })
+}
+
+test "a file of mine in a DAISY folder is kept, and named" with scenarios {
+  with_example(() => {
+    write_earlier_daisy()
+    path = each(
+      "daisy-01/dag1.wav",
+      "daisy-01/ncc.html",
+      "daisy-01/.hidden",
+      "daisy-01/contents.json",
+      "daisy-01/omtag/maj/a.wav",
+      "daisy-02/ncc.html",
+    )
+    write_file("out/{path}", "mine")
+    expect run_command("{inputs} --out out") == CommandResult {
+      exit_code: 3,
+      stderr: "booknav: can't save out: it holds {path}, which may be yours or have your changes\n",
+    }
+
+    expect read_file("out/{path}") == "mine"
+  })
+}
+
+test "a DAISY folder that can't be read isn't taken to be empty" with scenarios {
+  with_example(() => {
+    write_earlier_daisy()
+    write_file("out/daisy-01/ncc.html", "mine")
+    path = each("out/daisy-01", "out/daisy-01/ncc.html")
+    main_host().edit_disk(disk => { disk.denied = [path] })
+    run = run_command("{inputs} --out out")
+    main_host().edit_disk(disk => { disk.denied = [] })
+    expect run == CommandResult {
+      exit_code: 3,
+      stderr: "booknav: can't save out: \"{path}\": access is denied\n",
+    }
+
+    expect read_file("out/daisy-01/ncc.html") == "mine"
   })
 }
 

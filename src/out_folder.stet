@@ -34,19 +34,80 @@ fn is_unchanged(folder: io.Folder, name: Str, checksum: Str) -> Bool {
   checksums.of(found) == checksum
 }
 
-fn refusal(name: Str) -> error.Error {
-  error.other("it holds {name}, which may be yours or have your changes")
+// Returns the path of everything that's directly in the folder `name`. If a file or a link has
+// taken that folder's place, it returns just `name`.
+fn paths_below(folder: io.Folder, name: Str) -> List<Text> {
+  claim before io.Folder.list_names(_, listed) { listed == name }
+  claim if succeeds {
+    (io.Folder.list_names failed io.Error { reason: :missing, .. })
+      or (result.size == 1 and result[0] == name)
+      or any io.Folder.list_names(_, _) returned names {
+        result.size == names.size
+          and every at, inner in names { result[at].bytes == name.bytes + "/".bytes + inner.bytes }
+      }
+  }
+
+  names = folder.list_names(name) catch e {
+    if e.reason is :missing { return [] }
+    if e.reason is :not_folder | :link { return [name] }
+    fail e
+  }
+
+  names.map(inner => "{name}/{inner}")
+}
+
+// Whether `paths` has all that was found below the folder `name`.
+spec fn has_all_below(paths: [Text], name: Text) -> Bool {
+  any paths_below(_, opened) returned found {
+    opened == name and every path in found { paths.has(path) }
+  }
+}
+
+// Returns the names in the folder, with each of `own_folders` replaced by the paths below it.
+fn paths_in(folder: io.Folder, own_folders: Set<Text>) -> List<Text> {
+  claim before paths_below(_, opened) { own_folders.has(opened) }
+  claim if succeeds {
+    any io.Folder.list_names(_, below) returned names {
+      below == "" and every name in names { result.has(name) or has_all_below(result, name) }
+    }
+  }
+
+  var paths = List<Text>()
+  names = folder.list_names()
+  for at, name in names {
+    invariant every done in names[..at] { paths.has(done) or has_all_below(paths, done) }
+
+    if own_folders.has(name) { paths.append(paths_below(folder, name)) } else { paths.push(name) }
+  }
+
+  paths
+}
+
+// A DAISY folder may have been given a recording's whole path, so this looks for a file to name.
+// The run is refused whether or not it finds one.
+fn refusal(folder: io.Folder, path: Str) -> error.Error {
+  var named: Text = path
+  while named.starts_with(output.daisy_prefix) {
+    [first, ..] = (folder.list_names(named) catch _ { break }) else break
+    named.add("/{first}")
+  }
+
+  error.other("it holds {named}, which may be yours or have your changes")
 }
 
 // Fails if replacing the folder would remove anything but what an earlier run wrote.
 fn check_replaceable(path: Path) {
-  // It passes only a folder that's missing, or one in which every name is that of an earlier run's
+  // It passes only a folder that's missing, or one in which every path is that of an earlier run's
   // file, and was found to have that file's checksum.
   claim before io.Folder.open_to_read(opened) { opened == path }
-  claim before io.Folder.list_names(_, below) { below == "" }
+  claim before paths_in(_, entered) {
+    last earlier_checksums returned own
+      and every name in entered { checksums.has_file_in(own, name) }
+  }
+
   claim if succeeds and not io.Folder.open_to_read failed io.Error { reason: :missing, .. } {
     any earlier_checksums(_) returned own {
-      any io.Folder.list_names(_, _) returned names {
+      any paths_in(_, _) returned names {
         every name in names {
           own.get(name) is some(checksum) and is_unchanged(_, name, checksum) returned true
         }
@@ -55,28 +116,29 @@ fn check_replaceable(path: Path) {
   }
 
   // It looks for added files after it has read the others, since reading takes a while.
-  claim after is_unchanged(_, _, _) returned true { fails or io.Folder.list_names called }
+  claim after is_unchanged(_, _, _) returned true { fails or paths_in called }
   claim if succeeds and not io.Folder.open_to_read failed io.Error { reason: :missing, .. } {
     last earlier_checksums returned own
-      and last io.Folder.list_names returned names
+      and last paths_in returned names
       and every name in names { own.has(name) }
   }
 
   folder = io.Folder.open_to_read(path) catch io.Error { reason: :missing, .. } { return }
   own = earlier_checksums(folder)
-  names = folder.list_names()
+  own_folders = checksums.folders(own)
+  names = paths_in(folder, own_folders)
   for at, name in names {
     invariant every done in names[..at] {
       own.get(done) is some(checksum) and is_unchanged(_, done, checksum) returned true
     }
 
     if own.get(name) is not some(checksum) or not is_unchanged(folder, name, checksum) {
-      fail refusal(name)
+      fail refusal(folder, name)
     }
   }
 
-  for name in folder.list_names() {
-    if not own.has(name) { fail refusal(name) }
+  for name in paths_in(folder, own_folders) {
+    if not own.has(name) { fail refusal(folder, name) }
   }
 }
 

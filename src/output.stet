@@ -12,6 +12,7 @@ pub data File { name: Text, contents: Text }
 
 const contents_file = "contents.json"
 pub const to_record_file = "to-record.csv"
+pub const daisy_prefix = "daisy-"
 
 fn playlist_file(number: Int, version: Version) -> Text {
   "volume-{number.zero_pad(2)}.{version.label}.m3u8"
