@@ -43,10 +43,15 @@ pub type Book {
   pub readonly author: Text?,
   pub readonly catalog: Catalog,
   pub readonly sentences: List<Sentence>,
+  line_by_id: Map<Text, Int>,
 }
   claim @sentences.size > 0
   claim has_unique_ids(@sentences)
   claim has_notes_in_place(@sentences)
+
+pub fn Book.line_of(self, sentence: Sentence) -> Int {
+  @line_by_id.get(sentence.id) else panic("the sentence is one of this book's")
+}
 
 type Reader {
   title: Text? = none,
@@ -156,5 +161,11 @@ pub fn parse(file: Str) -> Book {
 
   problems.fail_if_any(found)
   title = reader.title else panic("a missing title was refused above")
-  Book { title, author: reader.author, catalog: reader.catalog, sentences: reader.sentences }
+  Book {
+    title,
+    author: reader.author,
+    catalog: reader.catalog,
+    sentences: reader.sentences,
+    line_by_id: reader.line_by_id,
+  }
 }

@@ -35,6 +35,7 @@ test "reads headings, sentences, notes and pages" {
       Sentence { id: "a1", role: :body, text: "Det var en  afton." },
       Sentence { id: "n1", role: :note, text: "I maj." },
     ],
+    line_by_id: Map.of_pairs([("k1", 11), ("a1", 12), ("n1", 13)]),
   }
 }
 

@@ -8,6 +8,7 @@ import file_trees
 import io
 import system
 import ./book
+import ./daisy_input
 import ./edition { Edition }
 import ./out_folder
 import ./output
@@ -34,6 +35,7 @@ data Options {
   out: cli.File,                      // the folder to write, in place of an earlier run's
   volume_length: VolumeLength = 10h,  // the longest that a volume may be, such as 80m
   audio: AudioFolder = "..",          // the path from the output folder to the recordings
+  daisy: Bool,                        // also write each volume as a DAISY 2.02 folder
 }
 
 Options is cli.Cli {
@@ -109,6 +111,10 @@ fn load(options: Options) -> (Edition, List<to_record.Item>) {
     fail bad_input(options.book, found)
   }
 
+  if options.daisy {
+    _ = daisy_input.metadata(text) catch found { fail bad_input(options.book, found) }
+  }
+
   lengths = recordings.parse(read_input(options.recordings)) catch Problems(found) {
     fail bad_input(options.recordings, found)
   }
@@ -118,6 +124,10 @@ fn load(options: Options) -> (Edition, List<to_record.Item>) {
   }
 
   readings = selection.select(text, takes) catch found { fail bad_input(options.log, found) }
+  if options.daisy {
+    daisy_input.check_recordings(readings, takes) catch found { fail bad_input(options.log, found) }
+  }
+
   assembled = edition.assemble(
     text,
     readings,

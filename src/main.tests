@@ -474,3 +474,67 @@ test "ditto marks in the log don't hide a retake" with scenarios {
     }
   })
 }
+
+const daisy_book = """
+  title Prov
+  identifier C90001
+  language sv
+  publisher Exempelbiblioteket
+  date 2026-11-30
+  h1 a Prov
+  s b En mening.
+
+  """
+
+// Writes a book of two sentences. `more_takes` follows a take of the first in the log.
+fn write_short_book(text: Str, more_takes: Str) {
+  write_file("book.txt", text)
+  write_file("recordings.csv", "recording,length_ms\na.wav,9000\nb.flac,9000\n")
+  write_file("log.csv", "{log_header}a,1,a.wav,0,1000,approved\n{more_takes}")
+}
+
+test "what DAISY can't hold is a mistake only with --daisy, even in a draft" with scenarios {
+  with_example(() => {
+    recorded = "b,1,a.wav,1000,3000,approved\n"
+    retake = "b,2,b.flac,0,2000,approved\n"
+    not_playable = `log.csv:4: DAISY plays only .wav, .mp2 and .mp3, not "b.flac"`
+    cases: List<(Text, Text, Text, Int)> = [
+      (
+        daisy_book.replace("publisher Exempelbiblioteket\n", ""),
+        recorded,
+        "book.txt: DAISY needs the book's publisher",
+        0,
+      ),
+      (
+        daisy_book + "h3 c För djupt\n",
+        recorded,
+        "book.txt:8: DAISY can't have an h3 straight after an h1",
+        1,
+      ),
+      (daisy_book, recorded + retake, not_playable, 0),
+      (
+        daisy_book + "s c C.\ns d D.",
+        recorded + retake + "c,1,b.flac,2000,3000,approved",
+        not_playable,
+        1,
+      ),
+    ]
+
+    (text, takes, mistake, plain_exit_code) = cases[each(0..4)]
+    write_short_book(text, takes)
+    expect run_command("{inputs} --out out --daisy")
+      == CommandResult { exit_code: 2, stderr: "{mistake}\n" }
+    expect output_paths().is_empty()
+    expect run_command("{inputs} --out out").exit_code == plain_exit_code
+  })
+}
+
+test "a take that isn't played may be in any kind of recording" with scenarios {
+  with_example(() => {
+    write_short_book(
+      daisy_book,
+      "b,1,b.flac,0,5,approved\nb,2,a.wav,1000,3000,approved\nb,3,b.flac,5,9,pending",
+    )
+    expect run_command("{inputs} --out out --daisy").exit_code == 0
+  })
+}

@@ -1,0 +1,84 @@
+// What DAISY needs of the inputs, beyond what the playlists do.
+
+import ./book { Book, Level }
+import ./problems { Problem }
+import ./selection { Reading }
+import ./timing_log { Take }
+
+pub data Metadata {
+  title: Text,
+  author: Text?,
+  identifier: Text,
+  language: Text,
+  publisher: Text,
+  date: Text,
+}
+
+fn missing_lines(catalog: book.Catalog) -> List<Problem> {
+  lines = [
+    ("identifier", catalog.identifier),
+    ("language", catalog.language),
+    ("publisher", catalog.publisher),
+    ("date", catalog.date),
+  ]
+
+  lines
+    .filter(((_, value)) => value is none)
+    .map(((keyword, _)) => Problem { line: none, message: "DAISY needs the book's {keyword}" })
+}
+
+fn misplaced_headings(text: Book) -> List<Problem> {
+  var found = List<Problem>(), previous: Level? = none
+  for at, sentence in text.sentences {
+    if at == 0 and sentence.role is not :heading(1) {
+      found.push(problems.at(text.line_of(sentence), "DAISY needs the first sentence to be an h1"))
+    }
+
+    :heading(level) = sentence.role else continue
+    if previous is some(above) and level > above + 1 {
+      found.push(
+        problems.at(
+          text.line_of(sentence),
+          "DAISY can't have an h{level} straight after an h{above}",
+        )
+      )
+    }
+
+    previous = level
+  }
+
+  found
+}
+
+// Fails with all that keeps the book from being written as DAISY.
+pub fn metadata(text: Book) -> Metadata {
+  catalog = text.catalog
+  problems.fail_if_any(missing_lines(catalog) + misplaced_headings(text))
+  Metadata {
+    title: text.title,
+    author: text.author,
+    identifier: catalog.identifier else panic("a missing line was refused above"),
+    language: catalog.language else panic("a missing line was refused above"),
+    publisher: catalog.publisher else panic("a missing line was refused above"),
+    date: catalog.date else panic("a missing line was refused above"),
+  }
+}
+
+fn is_playable(recording: Str) -> Bool {
+  recording.last_bytes(4).lower_ascii() is ".wav" | ".mp2" | ".mp3"
+}
+
+// Fails if a chosen take is in a recording that DAISY can't play. It names each of those once.
+pub fn check_recordings(readings: [Reading], takes: [Take]) {
+  var found = List<Problem>(), named = Set<Text>()
+  for logged in takes {
+    name = logged.clip.recording
+    is_chosen = logged.status is :approved and readings[logged.sentence].clip == logged.clip
+    if is_chosen and not is_playable(name) and not named.has(name) {
+      named.add(name)
+      found.push(problems.at(logged.line, "DAISY plays only .wav, .mp2 and .mp3, not \"{name}\""))
+    }
+  }
+
+  problems.fail_if_any(found)
+}
