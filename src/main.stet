@@ -8,6 +8,8 @@ import file_trees
 import io
 import system
 import ./book
+import ./daisy { Daisy }
+import ./daisy_files
 import ./daisy_input
 import ./edition { Edition }
 import ./out_folder
@@ -77,7 +79,7 @@ fn read_input(file: cli.File) -> Text {
   io.read_text(file.path()) catch e { fail BadInput { lines: [e.unquoted()] } }
 }
 
-fn load(options: Options) -> (Edition, List<to_record.Item>) {
+fn load(options: Options) -> (Edition, List<to_record.Item>, Daisy?) {
   claim before book.parse(file) {
     any read_input(from) returned contents { identical(from, options.book) and contents == file }
   }
@@ -111,8 +113,9 @@ fn load(options: Options) -> (Edition, List<to_record.Item>) {
     fail bad_input(options.book, found)
   }
 
+  var metadata: daisy_input.Metadata? = none
   if options.daisy {
-    _ = daisy_input.metadata(text) catch found { fail bad_input(options.book, found) }
+    metadata = daisy_input.metadata(text) catch found { fail bad_input(options.book, found) }
   }
 
   lengths = recordings.parse(read_input(options.recordings)) catch Problems(found) {
@@ -144,7 +147,14 @@ fn load(options: Options) -> (Edition, List<to_record.Item>) {
   // `select` refused any overlap, so neither version repeats a millisecond.
   proof playlist.nothing_is_heard_twice(readings, :full)
   proof playlist.nothing_is_heard_twice(readings, :no_notes)
-  (assembled, to_record.list(readings, takes))
+  unrecorded = to_record.list(readings, takes)
+  as_daisy: Daisy? = if metadata is some(known) and unrecorded.is_empty() {
+    daisy.build(assembled, known)
+  } else {
+    none
+  }
+
+  (assembled, unrecorded, as_daisy)
 }
 
 fn save(options: Options, files: [output.File]) {
@@ -188,12 +198,14 @@ fn main() -> u8 {
   }
 
   options = cli.read<Options>("booknav") catch e { return cli.report(e) }
-  (assembled, unrecorded) = load(options) catch bad {
+  (assembled, unrecorded, as_daisy) = load(options) catch bad {
     for line in bad.lines { Log.line(system.unquoted_line(line)) }
     return exit_bad_input
   }
 
-  save(options, output.files(assembled, unrecorded, options.audio)) catch e {
+  var files = output.files(assembled, unrecorded, options.audio)
+  if as_daisy is some(arranged) { files.append(daisy_files.files(arranged)) }
+  save(options, files) catch e {
     return io.report(exit_not_saved, "booknav: can't save {options.out}: {e}")
   }
 

@@ -10,6 +10,8 @@ import ./checksums
 const example_book: [u8] = embed "../example/book.txt"
 const example_recordings: [u8] = embed "../example/recordings.csv"
 const example_log: [u8] = embed "../example/log.csv"
+const example_smil: [u8] = embed "golden/0003.smil"
+const example_text: [u8] = embed "golden/text.html"
 const inputs = "book.txt recordings.csv log.csv"
 const log_header = "sentence,take,recording,start_ms,end_ms,status\n"
 
@@ -536,5 +538,56 @@ test "a take that isn't played may be in any kind of recording" with scenarios {
       "b,1,b.flac,0,5,approved\nb,2,a.wav,1000,3000,approved\nb,3,b.flac,5,9,pending",
     )
     expect run_command("{inputs} --out out --daisy").exit_code == 0
+  })
+}
+
+fn daisy_paths() -> List<Text> {
+  output_paths().filter(path => path.contains("daisy")).sorted()
+}
+
+test "a DAISY folder has its volume's text, SMIL files and list of recordings" with scenarios {
+  with_example(() => {
+    expect run_command("{inputs} --out out --daisy --volume-length 20s --audio ../audio").exit_code
+      == 0
+    expect daisy_paths() == [
+      "out/daisy-01/0001.smil",
+      "out/daisy-01/audio.txt",
+      "out/daisy-01/text.html",
+      "out/daisy-02/0002.smil",
+      "out/daisy-02/0003.smil",
+      "out/daisy-02/audio.txt",
+      "out/daisy-02/text.html",
+    ]
+
+    expect read_file("out/daisy-01/audio.txt") == "dag1.wav\n"
+    expect read_file("out/daisy-02/audio.txt") == "dag1.wav\nomtag.wav\n"
+    expect read_file_bytes("out/daisy-02/text.html") == example_text
+    expect read_file_bytes("out/daisy-02/0003.smil") == example_smil
+  })
+}
+
+test "--daisy changes no other file, and a run without it removes the folders" with scenarios {
+  with_example(() => {
+    expect run_command("{inputs} --out out --daisy --volume-length 20s").exit_code == 0
+    others =
+      output_paths().filter(path => not path.contains("daisy") and not path.ends_with(".sha256"))
+    before = others.map(path => read_file(path))
+    expect run_command("{inputs} --out out --volume-length 20s").exit_code == 0
+    expect others.map(path => read_file(path)) == before
+    expect output_paths().size == others.size + 1 and daisy_paths().is_empty()
+  })
+}
+
+test "a draft gets no DAISY folders" with scenarios {
+  with_example(() => {
+    expect run_command("{inputs} --out out --daisy").exit_code == 0
+    write_short_book(daisy_book, "b,1,a.wav,1000,3000,pending\n")
+    expect run_command("{inputs} --out out --daisy") == CommandResult {
+      exit_code: 1,
+      stdout: "volume         full     no notes  starts at\n     1  0:00:01.000  0:00:01.000  Prov\n",
+      stderr: "booknav: this is a draft, with 1 sentence still to record (see to-record.csv)\n",
+    }
+
+    expect daisy_paths().is_empty()
   })
 }

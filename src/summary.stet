@@ -4,7 +4,7 @@ import unicode
 import ./book { Sentence }
 import ./edition { Edition }
 
-fn clock_time(ms: Int) -> Text {
+pub fn clock_time(ms: Int) -> Text {
   seconds = ms / 1000
   "{seconds / 3600}:{(seconds / 60 % 60).zero_pad(2)}:{(seconds % 60).zero_pad(2)}.{(ms % 1000).zero_pad(3)}"
 }
