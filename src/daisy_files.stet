@@ -2,7 +2,7 @@
 // a sentence's place instead.
 
 import codec
-import ./daisy { Daisy, Par, Smil, Volume }
+import ./daisy { Daisy, Link, Par, Smil, Totals, Volume }
 import ./output { File }
 import ./summary
 
@@ -124,10 +124,64 @@ fn audio_list(volume: Volume) -> Text {
   names.map(name => "{name}\n").join("")
 }
 
+fn volume_in_set(number: Int, book: Daisy) -> Text { "{number} of {book.volumes.size}" }
+
+fn ncc_metas(book: Daisy, totals: Totals, volume_number: Int) -> List<Text> {
+  metadata = book.metadata
+  var metas: List<Text> = [meta("dc:title", metadata.title)]
+  if metadata.author is some(author) { metas.push(meta("dc:creator", author)) }
+  metas + [
+    meta("dc:identifier", metadata.identifier),
+    meta("dc:language", metadata.language),
+    meta("dc:publisher", metadata.publisher),
+    meta("dc:date", metadata.date),
+    meta("dc:format", format_name),
+    meta("ncc:charset", "utf-8"),
+    meta("ncc:multimediaType", "audioFullText"),
+    meta("ncc:totalTime", meta_time(totals.length)),
+    meta("ncc:depth", "{totals.depth}"),
+    meta("ncc:tocItems", "{book.entries.size}"),
+    meta("ncc:pageFront", "{totals.front_pages}"),
+    meta("ncc:pageNormal", "{totals.normal_pages}"),
+    meta("ncc:pageSpecial", "{totals.special_pages}"),
+    meta("ncc:maxPageNormal", totals.max_normal_page),
+    meta("ncc:footnotes", "{totals.notes}"),
+    meta("ncc:setInfo", volume_in_set(volume_number, book)),
+  ]
+}
+
+fn anchor(link: Link, label: Str, book: Daisy, from_volume: Int) -> Text {
+  rel = if link.volume == from_volume { "" } else { " rel=\"{volume_in_set(link.volume, book)}\"" }
+  "<a href=\"{smil_file(link.smil)}#{par_id(link.par)}\"{rel}>{escaped(label)}</a>"
+}
+
+fn ncc_html(book: Daisy, totals: Totals, volume_number: Int) -> Text {
+  var body = List<Text>(), note_number = 0
+  for at, entry in book.entries {
+    (tag, class, label): (Text, Text?, Text) = match entry.mark {
+      // The book starts with a heading, which comes before that sentence's pages.
+      :heading(level, text) => ("h{level}", if at == 0 { "title" } else { none }, text)
+      :page(page) => ("span", "page-{daisy.page_kind(page).name}", page)
+      :note => {
+        note_number += 1
+        ("span", "noteref", "{note_number}")
+      }
+    }
+
+    class_attribute = if class is some(name) { " class=\"{name}\"" } else { "" }
+    link = anchor(entry.link, label, book, volume_number)
+    body.push("<{tag} id=\"ncc{at + 1}\"{class_attribute}>{link}</{tag}>")
+  }
+
+  xhtml(book.metadata.title, ncc_metas(book, totals, volume_number), body)
+}
+
 pub fn files(book: Daisy) -> List<File> {
+  totals = book.totals()
   var all = List<File>()
   for index, volume in book.volumes {
     folder = "{output.daisy_prefix}{(index + 1).zero_pad(2)}"
+    all.push(File { name: "{folder}/ncc.html", contents: ncc_html(book, totals, index + 1) })
     all.push(File {
       name: "{folder}/{text_file}",
       contents: text_html(book.metadata.title, volume),

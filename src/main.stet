@@ -210,6 +210,7 @@ fn main() -> u8 {
   }
 
   Console.print(summary.text(assembled).trim_end())
+  if as_daisy is some(arranged) { Console.print(summary.daisy_line(arranged.totals())) }
   if unrecorded.is_empty() { return 0 }
 
   io.print_error(

@@ -10,6 +10,7 @@ import ./checksums
 const example_book: [u8] = embed "../example/book.txt"
 const example_recordings: [u8] = embed "../example/recordings.csv"
 const example_log: [u8] = embed "../example/log.csv"
+const example_ncc: [u8] = embed "golden/ncc.html"
 const example_smil: [u8] = embed "golden/0003.smil"
 const example_text: [u8] = embed "golden/text.html"
 const inputs = "book.txt recordings.csv log.csv"
@@ -545,22 +546,25 @@ fn daisy_paths() -> List<Text> {
   output_paths().filter(path => path.contains("daisy")).sorted()
 }
 
-test "a DAISY folder has its volume's text, SMIL files and list of recordings" with scenarios {
+test "a DAISY folder has the book's navigation, and its volume's own files" with scenarios {
   with_example(() => {
     expect run_command("{inputs} --out out --daisy --volume-length 20s --audio ../audio").exit_code
       == 0
     expect daisy_paths() == [
       "out/daisy-01/0001.smil",
       "out/daisy-01/audio.txt",
+      "out/daisy-01/ncc.html",
       "out/daisy-01/text.html",
       "out/daisy-02/0002.smil",
       "out/daisy-02/0003.smil",
       "out/daisy-02/audio.txt",
+      "out/daisy-02/ncc.html",
       "out/daisy-02/text.html",
     ]
 
     expect read_file("out/daisy-01/audio.txt") == "dag1.wav\n"
     expect read_file("out/daisy-02/audio.txt") == "dag1.wav\nomtag.wav\n"
+    expect read_file_bytes("out/daisy-02/ncc.html") == example_ncc
     expect read_file_bytes("out/daisy-02/text.html") == example_text
     expect read_file_bytes("out/daisy-02/0003.smil") == example_smil
   })
@@ -589,5 +593,107 @@ test "a draft gets no DAISY folders" with scenarios {
     }
 
     expect daisy_paths().is_empty()
+  })
+}
+
+test "a line about DAISY follows the table, and the next run replaces the folders" with scenarios {
+  with_example(() => {
+    line = "DAISY 2.02: SMIL files 3, headings 3, pages 3 (front 0, normal 3, special 0), notes 2"
+    expect run_command("{inputs} --out out --daisy --volume-length 20s") == CommandResult {
+      stdout: """
+        volume         full     no notes  starts at
+             1  0:00:16.405  0:00:12.025  Överfarten
+             2  0:00:12.090  0:00:08.615  Ön
+        {line}
+
+        """,
+    }
+
+    expect run_command("{inputs} --out out --daisy") == CommandResult {
+      stdout: """
+        volume         full     no notes  starts at
+             1  0:00:28.495  0:00:20.640  Överfarten
+        {line}
+
+        """,
+    }
+
+    expect daisy_paths().all(path => path.starts_with("out/daisy-01/"))
+
+    write_file("out/daisy-01/dag1.wav", "min inspelning")
+    expect run_command("{inputs} --out out") == CommandResult {
+      exit_code: 3,
+      stderr: "booknav: can't save out: it holds daisy-01/dag1.wav, which may be yours or have your changes\n",
+    }
+  })
+}
+
+const odd_book = """
+  title Salt & <sill>
+  identifier C90001
+  language sv
+  publisher Exempelbiblioteket
+  date 2026-11-30
+  page i
+  page IV
+  h1 1 Salt & <sill>
+  note 1#a En not till titeln.
+  note 1#b Den har två meningar.
+  page 1
+  h1 å"1 Kusten
+  s 2 Första meningen.
+  page 02
+  page 2 a
+  s 3 Andra meningen.
+  note 3n En not.
+  page 12
+  s 4 Tredje meningen.
+  """
+
+const odd_takes = """
+  1,1,dag 1/Ljud #1.MP3,0,1000,approved
+  1#a,1,dag 1/Ljud #1.MP3,1000,2000,approved
+  1#b,1,dag 1/Ljud #1.MP3,2000,3000,approved
+  "å""1",1,dag 1/Ljud #1.MP3,3000,4000,approved
+  2,1,prov.flac,0,3000,approved
+  2,2,dag 1/Ljud #1.MP3,4000,7000,approved
+  3,1,dag 1/Ljud #1.MP3,7000,9000,approved
+  3n,1,dag 1/Ljud #1.MP3,9000,10000,approved
+  4,1,dag 1/Ljud #1.MP3,10000,11500,approved
+  """
+
+test "a book with odd text, ids and pages, and a volume that starts in a section" with scenarios {
+  with_example(() => {
+    write_file("book.txt", odd_book)
+    write_file("recordings.csv", "recording,length_ms\ndag 1/Ljud #1.MP3,20000\nprov.flac,5000\n")
+    write_file("log.csv", log_header + odd_takes)
+    expect run_command("{inputs} --out out --daisy --volume-length 5s") == CommandResult {
+      stdout: """
+        volume         full     no notes  starts at
+             1  0:00:03.000  0:00:01.000  Salt & <sill>
+             2  0:00:04.000  0:00:04.000  Kusten
+             3  0:00:04.500  0:00:03.500  sentence 3 (not a heading)
+        DAISY 2.02: SMIL files 3, headings 2, pages 6 (front 2, normal 2, special 2), notes 2
+
+        """,
+    }
+
+    expect read_file("out/daisy-03/audio.txt") == "dag 1/Ljud #1.MP3\n"
+    ncc = read_file("out/daisy-01/ncc.html") else panic("no navigation")
+    expect not ncc.contains("dc:creator")
+    expect ncc.contains("""
+      <body>
+      <h1 id="ncc1" class="title"><a href="0001.smil#par1">Salt &amp; &lt;sill&gt;</a></h1>
+      <span id="ncc2" class="page-front"><a href="0001.smil#par1">i</a></span>
+      <span id="ncc3" class="page-front"><a href="0001.smil#par1">IV</a></span>
+      <span id="ncc4" class="noteref"><a href="0001.smil#par1">1</a></span>
+      <h1 id="ncc5"><a href="0002.smil#par1" rel="2 of 3">Kusten</a></h1>
+      <span id="ncc6" class="page-normal"><a href="0002.smil#par1" rel="2 of 3">1</a></span>
+      <span id="ncc7" class="page-special"><a href="0003.smil#par1" rel="3 of 3">02</a></span>
+      <span id="ncc8" class="page-special"><a href="0003.smil#par1" rel="3 of 3">2 a</a></span>
+      <span id="ncc9" class="noteref"><a href="0003.smil#par1" rel="3 of 3">2</a></span>
+      <span id="ncc10" class="page-normal"><a href="0003.smil#par3" rel="3 of 3">12</a></span>
+      </body>
+      """)
   })
 }

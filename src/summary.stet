@@ -1,7 +1,8 @@
-// The table that shows a producer where the volumes were divided.
+// The table that shows a producer where the volumes were divided, and the line about DAISY.
 
 import unicode
 import ./book { Sentence }
+import ./daisy
 import ./edition { Edition }
 
 pub fn clock_time(ms: Int) -> Text {
@@ -25,4 +26,10 @@ pub fn text(assembled: Edition) -> Text {
   }
 
   unicode.format_table(rows, [:right, :right, :right])
+}
+
+pub fn daisy_line(totals: daisy.Totals) -> Text {
+  pages = totals.front_pages + totals.normal_pages + totals.special_pages
+  kinds = "front {totals.front_pages}, normal {totals.normal_pages}, special {totals.special_pages}"
+  "DAISY 2.02: SMIL files {totals.smil_files}, headings {totals.headings}, pages {pages} ({kinds}), notes {totals.notes}"
 }
