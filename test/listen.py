@@ -13,6 +13,8 @@ import subprocess
 from dataclasses import dataclass
 from urllib.parse import unquote, urljoin, urlsplit
 
+import daisy_player
+
 AUDIO = "ljud #1 %41?"
 
 
@@ -64,6 +66,34 @@ def generate(rng, size, chance_of_draft):
     return book
 
 
+def odd_text(rng):
+    pieces = [*string.punctuation, "]]>", "&amp;", "<!--", " ", "\t", "ö", "\x85", "\ufffe", "\uffff", "😀"]
+    return f"å{''.join(rng.choices(pieces, k=4))}z"
+
+
+def fit_for_daisy(rng, book):
+    """Rewrites the book with headings that DAISY allows and odder text, and returns its catalog."""
+    keys = ["title", "identifier", "language", "publisher"] + rng.choice([[], ["author"]])
+    catalog = {key: odd_text(rng) for key in keys} | {"date": "2024-02-29"}
+    lines, level = [f"{key} {value}" for key, value in catalog.items()], 0
+    for sentence in book:
+        if sentence.kind[0] == "h" or level == 0:
+            level = min(rng.choice([level + 1, rng.randint(1, level + 1)]), 6)
+            sentence.kind = f"h{level}"
+        if sentence.take:
+            sentence.text = odd_text(rng)
+        sentence.pages = [
+            rng.choice([page, page, page + "0" * 20, f"0{page}", "0", "xiv", "MC", odd_text(rng)])
+            for page in sentence.pages
+        ]
+        lines += [f"page {page}" for page in sentence.pages]
+        lines.append(f"{sentence.kind} {sentence.id} {sentence.text}")
+
+    with open("book.txt", "w", encoding="utf-8") as file:
+        file.write("\n".join(lines))
+    return catalog
+
+
 def write_csv(path, header, rows):
     with open(path, "w", encoding="utf-8", newline="") as file:
         csv.writer(file).writerows([header.split(","), *rows])
@@ -76,7 +106,7 @@ def read(name):
 
 def read_playlist(name):
     clips, times = [], []
-    for line in read(name).splitlines():
+    for line in read(name).removesuffix("\n").split("\n"):
         if line.startswith("#EXTVLCOPT:"):
             times.append(int(line.split("=")[1].replace(".", "")))
         elif not line.startswith("#"):
@@ -124,9 +154,10 @@ def check_version(stem, sentences):
     return len(heard)
 
 
-def check(book, limit):
+def check(book, limit, catalog=None):
+    """Runs the program and checks all that it wrote, with --daisy if there's a catalog."""
     command = [os.environ["PROGRAM"], "book.txt", "recordings.csv", "log.csv", "--out", "out"]
-    options = ["--volume-length", f"{limit}ms", "--audio", f"../{AUDIO}"]
+    options = ["--volume-length", f"{limit}ms", "--audio", f"../{AUDIO}"] + ["--daisy"] * bool(catalog)
     run = subprocess.run([*command, *options], capture_output=True)
     unrecorded = [(s.id, s.text) for s in book if not s.take]
     assert run.returncode == (1 if unrecorded else 0), run.stderr
@@ -135,12 +166,14 @@ def check(book, limit):
 
     contents = json.loads(read("contents.json"))
     assert contents["is_complete"] == (not unrecorded)
-    assert len(os.listdir("out")) == 3 + 4 * len(contents["volumes"])
-    done, headings, pages = 0, [], []
+    has_daisy = bool(catalog) and not unrecorded
+    assert len(os.listdir("out")) == 3 + (4 + has_daisy) * len(contents["volumes"])
+    done, volumes, headings, pages = 0, [], [], []
     for number, volume in enumerate(contents["volumes"], 1):
         stem = f"volume-{number:02}"
         sentences = book[done:done + len(json.loads(read(f"{stem}.full.json"))["sentences"])]
         done += len(sentences)
+        volumes.append(sentences)
         assert sentences[0].kind != "note"
         assert check_version(f"{stem}.full", sentences) == volume["full_ms"] <= limit
         without_notes = [s for s in sentences if s.kind != "note"]
@@ -152,11 +185,22 @@ def check(book, limit):
     assert [(h["sentence"], h["level"], h["volume"]) for h in contents["headings"]] == headings
     assert [(p["label"], p["volume"]) for p in contents["pages"]] == pages
 
+    if has_daisy:
+        played = daisy_player.check(volumes, catalog, run.stdout.decode().split("\n")[-2])
+        for number, (full, no_notes) in enumerate(played, 1):
+            assert play(full) == play(read_playlist(f"volume-{number:02}.full.m3u8"))
+            assert play(no_notes) == play(read_playlist(f"volume-{number:02}.no-notes.m3u8"))
+
 
 for seed in range(100):
     print("seed", seed)
     rng = random.Random(seed)
-    check(generate(rng, rng.randint(1, 80), rng.choice([0, 0, 0.2, 1])), rng.randint(60, 200))
+    book, limit = generate(rng, rng.randint(1, 80), rng.choice([0, 0, 0.2, 1])), rng.randint(60, 200)
+    check(book, limit)
+    check(book, limit, fit_for_daisy(rng, book))
 
 print("100,000 sentences, about three times the Bible")
-check(generate(random.Random(0), 100_000, 0), 20_000)
+rng = random.Random(0)
+book = generate(rng, 100_000, 0)
+check(book, 20_000)
+check(book, 200_000, fit_for_daisy(rng, book))
