@@ -393,7 +393,8 @@ fn output_paths() -> List<Text> {
 test "any change of mine to any output file is kept" (which: u8, change: Edit, from_end: u16)
     with scenarios {
   with_example(() => {
-    expect run_command("{inputs} --out out --volume-length 20s").exit_code == 0
+    expect run_command("{inputs} --out out --volume-length 20s{each("", " --daisy")}").exit_code
+      == 0
     paths = output_paths()
     path = paths[Int(which) % paths.size]
     var mine = read_file_bytes(path) else panic("it was just listed")
@@ -419,7 +420,8 @@ fn has_begun_last_file() -> Bool {
 
 test "a file that I add while the new files are being written is kept" with scenarios {
   with_example(() => {
-    expect run_command("{inputs} --out out").exit_code == 0
+    (earlier_option, mine) = each(("", "out/mine.txt"), (" --daisy", "out/daisy-01/mine.txt"))
+    expect run_command("{inputs} --out out{earlier_option}").exit_code == 0
     var operation = 1
     loop {
       (run, was_at_last_file) = sim.pause_at_file_operation(
@@ -427,14 +429,14 @@ test "a file that I add while the new files are being written is kept" with scen
         1m,
         () => run_command("{inputs} --out out"),
         _ => {
-          write_file("out/mine.txt", "mine")
+          write_file(mine, "mine")
           has_begun_last_file()
         },
       )
 
-      expect run.exit_code == 3 and read_file("out/mine.txt") == "mine"
+      expect run.exit_code == 3 and read_file(mine) == "mine"
       if was_at_last_file == true { break }
-      remove_file("out/mine.txt")
+      remove_file(mine)
       operation += 1
     }
   })
@@ -444,6 +446,21 @@ test "whatever fails, the output is all old or all new" with scenarios {
   with_example(() => {
     expect run_command("{inputs} --out out --volume-length 20s").exit_code == 0
     check_all_or_nothing("{inputs} --out out")
+  })
+}
+
+test "whatever fails, the DAISY folders are all old or all new" with scenarios {
+  with_example(() => {
+    expect run_command("{inputs} --out out --daisy --volume-length 20s").exit_code == 0
+    check_all_or_nothing("{inputs} --out out --daisy")
+  })
+}
+
+test "two runs at once don't mix their DAISY folders" with scenarios {
+  with_example(() => {
+    command = "{inputs} --out out --daisy"
+    expect run_command("{command} --volume-length 15s").exit_code == 0
+    check_concurrent("{command} --volume-length 20s", command, busy: ["it's busy"])
   })
 }
 

@@ -39,3 +39,32 @@ for name in booknav.sha256 contents.json volume-01.full.m3u8; do
   rm "piped/$name"
   cp "fyren/$name" piped
 done
+
+# Other users can read a DAISY folder.
+"$PROGRAM" book.txt recordings.csv log.csv --out disc --daisy > printed
+ls -ld disc/daisy-01 | grep -q '^drwxr-xr-x'
+ls -l disc/daisy-01/ncc.html | grep -q '^-rw-r--r--'
+
+# Nothing of mine is replaced, whether it's in a DAISY folder or in its place.
+cp -R disc saved
+refused() {
+  code=0
+  "$PROGRAM" book.txt recordings.csv log.csv --out disc 2> errors || code=$?
+  test "$code" = 3
+  echo "booknav: can't save disc: it holds $1, which may be yours or have your changes" | diff - errors
+}
+
+for name in daisy-01/ncc.html daisy-01/mine daisy-01 daisy-02; do
+  for make in "ln -s $PWD/saved/$name" mkfifo touch mkdir; do
+    rm -rf disc
+    cp -R saved disc
+    rm -rf "disc/$name"
+    $make "disc/$name"
+    if [ "$make $name" = "mkdir daisy-01" ]; then
+      # That's the run's own folder, with its files gone.
+      "$PROGRAM" book.txt recordings.csv log.csv --out disc > printed
+    else
+      refused "$name"
+    fi
+  done
+done
