@@ -3,6 +3,7 @@
 import ./book { Level, Sentence }
 import ./daisy_input { Metadata }
 import ./edition { Edition }
+import ./playlist { Version }
 import ./recordings { Clip }
 import ./selection { Reading }
 
@@ -26,7 +27,45 @@ pub data Entry { mark: Mark, link: Link }
 
 pub data Daisy { metadata: Metadata, volumes: List<Volume>, entries: List<Entry> }
 
+pub spec fn pars_in(smils: [Smil]) -> [Par] { smils.flat_map(smil => smil.pars) }
+
+// What a listener hears of it, if the player skips the notes when they're off.
+pub spec fn audio(par: Par, version: Version) -> [(Text, Int)] {
+  if version is :no_notes and par.sentence.role is :note { [] } else { playlist.audio(par.clip) }
+}
+
+pub spec fn heard(pars: [Par], version: Version) -> [(Text, Int)] {
+  pars.flat_map(par => audio(par, version))
+}
+
+// Whether there's a par for each sentence, in order, with the whole of its take.
+pub spec fn are_pars_of(pars: [Par], readings: [Reading]) -> Bool {
+  pars.size == readings.size and every at, par in pars {
+    par.sentence == readings[at].sentence
+      and readings[at].clip == par.clip
+      and par.has_note
+        == (par.sentence.role is not :note
+          and at + 1 < readings.size
+          and readings[at + 1].sentence.role is :note)
+  }
+}
+
+proof fn pars_sound_as_their_readings(pars: [Par], readings: [Reading], version: Version) {
+  require pars.size == readings.size
+  require every at, par in pars {
+    par.sentence == readings[at].sentence and readings[at].clip == par.clip
+  }
+
+  claim heard(pars, version) == playlist.wanted(readings, version)
+
+  if pars.size > 0 {
+    pars_sound_as_their_readings(pars[..pars.size - 1], readings[..pars.size - 1], version)
+  }
+}
+
 fn pars_of(readings: [Reading]) -> List<Par> {
+  claim are_pars_of(result, readings)
+
   List.filled_by(readings.size, at => {
     sentence = readings[at].sentence
     is_before_note = at + 1 < readings.size and readings[at + 1].sentence.is_note()
@@ -38,10 +77,31 @@ fn pars_of(readings: [Reading]) -> List<Par> {
   })
 }
 
+// Whether a file starts at each heading and at the volume's start, and nowhere else.
+pub spec fn are_split_at_headings(smils: [Smil]) -> Bool {
+  every index, smil in smils {
+    smil.pars.size > 0
+      and (index == 0 or smil.pars[0].sentence.role is :heading(_))
+      and every at in 1..smil.pars.size { smil.pars[at].sentence.role is not :heading(_) }
+  }
+}
+
+pub spec fn are_numbered_after(smils: [Smil], files_before: Int) -> Bool {
+  every at, smil in smils { smil.number == files_before + at + 1 }
+}
+
 // Divides a volume at its headings. `files_before` and `ms_before` count the earlier volumes.
 fn smils_of(pars: [Par], files_before: Int, ms_before: Int) -> List<Smil> {
+  claim pars_in(result) == pars
+  claim are_split_at_headings(result)
+  claim are_numbered_after(result, files_before)
+
   var smils = List<Smil>(), elapsed_ms = ms_before
-  for par in pars {
+  for at, par in pars {
+    invariant pars_in(smils) == pars[..at]
+    invariant are_split_at_headings(smils)
+    invariant are_numbered_after(smils, files_before)
+
     if smils.is_empty() or par.sentence.role is :heading(_) {
       smils.push(Smil { number: files_before + smils.size + 1, elapsed_ms, pars: [] })
     }
@@ -53,7 +113,21 @@ fn smils_of(pars: [Par], files_before: Int, ms_before: Int) -> List<Smil> {
   smils
 }
 
+// What ncc.html should list for this sentence.
+pub spec fn wanted_marks(par: Par) -> [Mark] {
+  heading: [Mark] = if par.sentence.role is :heading(level) {
+    [:heading(level, par.sentence.text)]
+  } else {
+    []
+  }
+
+  note: [Mark] = if par.has_note { [:note] } else { [] }
+  heading + par.sentence.pages.map(page => Mark.page(page)) + note
+}
+
 fn marks_on(par: Par) -> List<Mark> {
+  claim result == wanted_marks(par)
+
   var marks = List<Mark>()
   if par.sentence.role is :heading(level) { marks.push(:heading(level, par.sentence.text)) }
   marks.append(par.sentence.pages.map(page => Mark.page(page)))
@@ -61,12 +135,45 @@ fn marks_on(par: Par) -> List<Mark> {
   marks
 }
 
+// The par that a player reaches, by going to the link's volume and opening the file of that number.
+pub spec fn followed(link: Link, volumes: [Volume]) -> Par? {
+  volume = volumes.get(link.volume - 1) else return none
+  at = volume.smils.find_where(smil => smil.number == link.smil) else return none
+  volume.smils[at].pars.get(link.par)
+}
+
+pub spec fn jumps(entries: [Entry], volumes: [Volume]) -> [(Mark, Par?)] {
+  entries.map(entry => (entry.mark, followed(entry.link, volumes)))
+}
+
+pub spec fn wanted_jumps(pars: [Par]) -> [(Mark, Par?)] {
+  pars.flat_map(par => wanted_marks(par).map(mark => (mark, some(par))))
+}
+
+pub spec fn all_pars(volumes: [Volume]) -> [Par] {
+  volumes.flat_map(volume => pars_in(volume.smils))
+}
+
 fn entries_of(volumes: [Volume]) -> List<Entry> {
+  proved require every volume in volumes { volume.smils.all_distinct(smil => smil.number) }
+
+  claim jumps(result, volumes) == wanted_jumps(all_pars(volumes))
+
   var entries = List<Entry>()
   for index, volume in volumes {
-    for smil in volume.smils {
+    invariant jumps(entries, volumes) == wanted_jumps(all_pars(volumes[..index]))
+
+    spec before_volume = jumps(entries, volumes)
+    for file, smil in volume.smils {
+      invariant jumps(entries, volumes)
+        == before_volume + wanted_jumps(pars_in(volume.smils[..file]))
+
+      spec before_smil = jumps(entries, volumes)
       for at, par in smil.pars {
+        invariant jumps(entries, volumes) == before_smil + wanted_jumps(smil.pars[..at])
+
         link = Link { volume: index + 1, smil: smil.number, par: at }
+        prove followed(link, volumes) == par
         entries.append(marks_on(par).map(mark => Entry { mark, link }))
       }
     }
@@ -75,11 +182,50 @@ fn entries_of(volumes: [Volume]) -> List<Entry> {
   entries
 }
 
+// Whether it has the volume's sentences, and plays just what the playlists do, as rule 8 says.
+pub spec fn is_volume_of(smils: [Smil], volume: edition.Volume) -> Bool {
+  are_pars_of(pars_in(smils), volume.readings)
+    and are_split_at_headings(smils)
+    and heard(pars_in(smils), :full) == playlist.heard(volume.full.clips)
+    and heard(pars_in(smils), :no_notes) == playlist.heard(volume.no_notes.clips)
+}
+
+// Whether the SMIL files are numbered through the book, from 1.
+pub spec fn are_numbered(volumes: [Volume]) -> Bool {
+  every index, volume in volumes {
+    are_numbered_after(volume.smils, volumes[..index].sum(earlier => earlier.smils.size))
+  }
+}
+
+// Whether it keeps rules 8 and 9 in NOTES.md. The last part says that the entries are the book's
+// headings, pages and notes, in order, and that each leads to its own sentence's par.
+pub spec fn is_daisy_of(arranged: Daisy, assembled: Edition) -> Bool {
+  arranged.volumes.size == assembled.volumes.size
+    and (every index, volume in arranged.volumes {
+      is_volume_of(volume.smils, assembled.volumes[index])
+    })
+    and are_numbered(arranged.volumes)
+    and jumps(arranged.entries, arranged.volumes) == wanted_jumps(all_pars(arranged.volumes))
+}
+
 // Every sentence of `assembled` has to have its take.
 pub fn build(assembled: Edition, metadata: Metadata) -> Daisy {
+  proved require every volume in assembled.volumes {
+    edition.is_exact(volume.full, volume.readings, :full)
+      and edition.is_exact(volume.no_notes, volume.readings, :no_notes)
+  }
+
+  claim is_daisy_of(result, assembled)
+
   var volumes = List<Volume>(), files_before = 0, ms_before = 0
-  for volume in assembled.volumes {
+  for index, volume in assembled.volumes {
+    invariant volumes.size == index
+    invariant every at, done in volumes { is_volume_of(done.smils, assembled.volumes[at]) }
+    invariant are_numbered(volumes) and files_before == volumes.sum(done => done.smils.size)
+
     smils = smils_of(pars_of(volume.readings), files_before, ms_before)
+    proof pars_sound_as_their_readings(pars_in(smils), volume.readings, :full)
+    proof pars_sound_as_their_readings(pars_in(smils), volume.readings, :no_notes)
     files_before += smils.size
     ms_before += volume.full.length
     volumes.push(Volume { smils })

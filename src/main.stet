@@ -109,6 +109,12 @@ fn load(options: Options) -> (Edition, List<to_record.Item>, Daisy?) {
     to_record.are_the_unrecorded(result.1, edition.readings_in(result.0))
   }
 
+  // There's DAISY just if it was asked for and the book is complete, and it's of this edition.
+  claim if succeeds {
+    (result.2 is not none) == (options.daisy and result.1.size == 0)
+      and if result.2 is some(arranged) { daisy.is_daisy_of(arranged, result.0) }
+  }
+
   text = book.parse(read_input(options.book)) catch Problems(found) {
     fail bad_input(options.book, found)
   }
@@ -182,11 +188,19 @@ fn main() -> u8 {
       and audio == given.audio
   }
 
+  claim before daisy_files.files(arranged) {
+    last load returned loaded and loaded.2 is some(made) and identical(made, arranged)
+  }
+
   claim before out_folder.replace_with(folder, saved) {
-    last load(given) returned _
+    last load(given) returned loaded
       and folder == given.out.path()
       and last output.files returned made
-      and made == saved
+      and if loaded.2 is none {
+        made == saved
+      } else {
+        last daisy_files.files returned folders and made + folders == saved
+      }
   }
 
   // It returns 0 only if a complete book was saved, and 1 only if a draft was. That leaves out
