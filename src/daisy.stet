@@ -173,6 +173,8 @@ fn entries_of(volumes: [Volume]) -> List<Entry> {
         invariant jumps(entries, volumes) == before_smil + wanted_jumps(smil.pars[..at])
 
         link = Link { volume: index + 1, smil: smil.number, par: at }
+
+        // No other file of the volume has this number, so the link leads back here.
         prove followed(link, volumes) == par
         entries.append(marks_on(par).map(mark => Entry { mark, link }))
       }
@@ -218,9 +220,7 @@ pub fn build(assembled: Edition, metadata: Metadata) -> Daisy {
   claim is_daisy_of(result, assembled)
 
   var volumes = List<Volume>(), files_before = 0, ms_before = 0
-  for index, volume in assembled.volumes {
-    invariant volumes.size == index
-    invariant every at, done in volumes { is_volume_of(done.smils, assembled.volumes[at]) }
+  for volume in assembled.volumes {
     invariant are_numbered(volumes) and files_before == volumes.sum(done => done.smils.size)
 
     smils = smils_of(pars_of(volume.readings), files_before, ms_before)
