@@ -2,7 +2,7 @@
 
 Combines a book's structure with a narrator's timing marks, and writes a talking book's playlists
 and navigation. It picks each sentence's latest approved take, joins clips that adjoin, and divides
-the book into volumes. It never opens the audio.
+the book into volumes, which it can also write as DAISY 2.02. It never opens the audio.
 
 Build it with `stet build`, which writes tmp/main. Then try the example:
 
@@ -17,6 +17,7 @@ Build it with `stet build`, which writes tmp/main. Then try the example:
 | `--out DIR` | The folder to write. It replaces an earlier run's as a whole, and refuses one that holds anything else, or a file that you've edited. |
 | `--volume-length TIME` | The longest that a volume may be with notes on, such as `80m` or `1h30m`. The default is `10h`. |
 | `--audio PATH` | Where the recordings are, as seen from DIR. The default is `..`, the folder that holds DIR. |
+| `--daisy` | Also writes a DAISY 2.02 folder for each volume, unless the book is a draft. |
 
 It exits with 0 for a complete book, 1 for a draft that has sentences still to record, 2 for a
 mistake in an input or an option, and 3 if the output can't be saved. If the book is saved but the
@@ -28,13 +29,18 @@ All three are UTF-8. **The book** has one item on each line. The word after `h1`
 
     title Fyren på Måsskär
     author Karin Exempel
+    identifier C90001
+    language sv
+    publisher Exempelbiblioteket
+    date 2026-11-30
     page 5
     h1 k1 Överfarten
     s k1-2 Vi hade två distansminuter kvar när dimman kom.
     note n1 En distansminut är 1 852 meter.
 
-The author is optional. A note follows the sentence or heading that it belongs to, with a `note`
-line for each of its own sentences. A page lands on the next heading or sentence that isn't a note.
+The author is optional, and only `--daisy` needs the four lines after it. A note follows the sentence
+or heading that it belongs to, with a `note` line for each of its own sentences. A page lands on the
+next heading or sentence that isn't a note.
 
 **The recordings** and **the log** are CSV, with commas or semicolons, and may have other columns
 too. Times are whole milliseconds, and a status is `approved`, `pending` or `rejected`.
@@ -52,6 +58,7 @@ too. Times are whole milliseconds, and a status is `approved`, `pending` or `rej
 | volume-01.full.json, volume-01.no-notes.json | Each playlist's navigation points: `headings`, `pages` and `sentences` |
 | contents.json | Which volume has each heading and page, the volumes' lengths, and `is_complete` |
 | to-record.csv | The sentences with no approved take, with the reason and where they are in the book |
+| daisy-01/ | With `--daisy`, the volume as DAISY 2.02 |
 | booknav.sha256 | The files' checksums, by which the next run knows what it may replace |
 
 This is the point for page 6 with notes off. It's 9,520 ms into the playlist, which is in its second
@@ -66,6 +73,26 @@ Volumes break at the most important headings that will do, even if that takes mo
 equally good breaks, each volume ends at the one that's nearest to an even share of what's left. A
 section is split between two sentences only if it's too long for a volume, counting any headings
 just above it.
+
+## DAISY
+With `--daisy`, the book has to start with an h1, no heading may be over one level deeper than the
+previous one, and every chosen take has to be in a .wav, .mp2 or .mp3. A line follows the table:
+
+    DAISY 2.02: SMIL files 3, headings 3, pages 3 (front 0, normal 3, special 0), notes 2
+
+| In daisy-01 and so on | |
+|-|-|
+| ncc.html | The whole book's headings, pages and notes. A link to another volume names it, as in `rel="2 of 3"` |
+| text.html | The volume's sentences |
+| 0001.smil and so on | Each sentence's take, with notes that a player can skip. A file starts at each heading and each volume's start |
+| audio.txt | The recordings that the volume plays |
+
+To make a disc, copy the folder's files onto it, and beside them the recordings in audio.txt, under
+the paths given there. `--audio` has no effect on those. Don't gather them in the DAISY folder
+itself, since the next run refuses a folder that holds anything edited or added.
+
+A page is normal if it's digits with no leading 0, a front page if it has only the letters ivxlcdm,
+and otherwise special. A sentence's note lines make one note, whose link goes to that sentence.
 
 ## What's proved, and what's tested
 These are proved of every run that saves a book. The proofs start at the sentences and the CSV rows
@@ -90,10 +117,20 @@ that were read, and end at the list of files that's handed over to be saved.
 - The list to record has exactly the sentences that got no take. The run exits with 0 only if that
   list is empty, and with 1 only if it isn't.
 
+These are proved of DAISY. They end at the lists of SMIL files and links, before those become XML.
+- A book gets DAISY just if it was asked for and no sentence is left to record.
+- Each volume's SMIL files have that volume's sentences, in order, each with its whole take. They
+  play just the audio of its playlists, with notes on or off.
+- A SMIL file starts at each heading and each volume's start, and nowhere else, and the files are
+  numbered through the book.
+- The navigation has every heading, page and note, in order, and nothing else. Each link names the
+  volume, the SMIL file and the place in it of its own sentence's take.
+
 It's also proved that a run changes files only by replacing the output folder. It does that only if
-the folder was missing, or each file in it had the checksum that an earlier run recorded for it.
-Computing the checksums, and writing and reading that record, is only tested. **A file that's saved
-in the folder between the run's last look at it and the swap is lost** (a known limit in NOTES.md).
+the folder was missing, or each file in it and in its DAISY folders had the checksum that an earlier
+run recorded for it. Computing the checksums, and writing and reading that record, is only tested.
+**A file that's saved in the folder between the run's last look at it and the swap is lost** (a
+known limit in NOTES.md).
 
 The rest is only tested:
 - Reading the book's lines, the CSV and the recordings' lengths, and that valid input is accepted,
@@ -102,6 +139,10 @@ The rest is only tested:
   and the author, and getting the files onto the disk. test/listen.py follows the saved files as a
   player would, on generated books of up to 100,000 sentences. They haven't been tried in a real
   player.
+- Writing DAISY's files: their names, the XML, its ids, times and metas, the pages' classes, the
+  notes' numbers and audio.txt. So are the mistakes that only `--daisy` refuses. test/daisy_player.py
+  plays every volume and follows every link, on the same generated books. The files haven't been
+  tried in a real player or a DAISY validator.
 - That the best breaks are chosen, and that a book is refused for length only if a sentence and its
   notes can't fit. Both are compared with every possible division of small books.
 - That an output folder which holds an input is refused, and that a crash or a second run leaves the
