@@ -140,9 +140,9 @@ The rest is only tested:
   player would, on generated books of up to 100,000 sentences. They haven't been tried in a real
   player.
 - Writing DAISY's files: their names, the XML, its ids, times and metas, the pages' classes, the
-  notes' numbers and audio.txt. So are the mistakes that only `--daisy` refuses. test/daisy_player.py
-  plays every volume and follows every link, on the same generated books. The files haven't been
-  tried in a real player or a DAISY validator.
+  notes' numbers and audio.txt. test/daisy_player.py plays every volume and follows every link, on
+  the same generated books. The files haven't been tried in a real player or a DAISY validator.
+- Finding the mistakes that only `--daisy` refuses.
 - That the best breaks are chosen, and that a book is refused for length only if a sentence and its
   notes can't fit. Both are compared with every possible division of small books.
 - That an output folder which holds an input is refused, and that a crash or a second run leaves the
