@@ -1,35 +1,38 @@
 # Notes
 
 ## Open questions
-1. **Do your players follow an escaped name?** No file has been tried in a real player. A DAISY
-   `src` is a URL, so `dag 1/ö.wav` is written `dag%201/%C3%B6.wav`, which an old player may not
-   decode. VLC is taken to read a playlist's entry as a URL too.
-2. **Does "upper or lower case" allow a mix?** It's taken to, so `a.Wav` is accepted and page `Xiv`
-   is a front page.
+1. **Should any of a pause be kept if the log has a take in it?** The ticket keeps every short pause,
+   but one may hold a rejected, pending or replaced take, or another sentence's. Playing that would
+   break rule 1 or 2. So a pause that shares even a millisecond with any take in the log is cut out
+   whole, as a long one is. The silence up to that take could be kept instead.
 
 ## Rules that must always hold
-1. With notes on, I hear every recorded sentence exactly once, in the book's order, and nothing else.
+1. With notes on, I hear every recorded sentence exactly once, in the book's order, and nothing else
+   but the pauses that `--keep-pauses` keeps.
 2. I hear each sentence's latest approved take, and never one that's rejected or still pending.
-3. With notes off, I hear the same, less the notes.
+3. With notes off, I hear the same, less the notes and their own pauses.
 4. A volume never breaks inside a sentence, or between a sentence and its note, and it's never longer
    than the producer allowed.
-5. A jump to a heading, a page or a sentence lands on that sentence's first millisecond, whether
-   notes are on or off.
+5. A jump to a heading, a page or a sentence lands on that sentence's first millisecond, never in the
+   pause before it, whether notes are on or off.
 6. Every sentence that I can't hear yet is on the list of sentences to record.
 7. The command never changes or removes my audio or any other file of mine, and never leaves a mix
    of old and new output. A file of mine inside a DAISY folder is as safe as one beside it.
 8. Played through, the DAISY volumes give me just the audio of the playlists, with notes on or off.
 9. In any DAISY volume, every heading, page and note takes me to the right volume and to its own
    sentence's first millisecond.
+10. Without `--keep-pauses`, no file has any pause in it.
 
 ## Other rules
 - Known limit of rule 7, which the owner accepts: a file that's added or edited between the run's
   last check of the output folder and the swap is lost.
 - Known limit of rule 1, which the owner accepts: two names for one file, such as `a.wav` and
-  `A.wav` on some disks, count as two recordings, so an overlap between them goes unnoticed.
+  `A.wav` on some disks, count as two recordings, so an overlap between them goes unnoticed. So does
+  a take under one name in a pause under the other.
 - The latest take is the one with the highest number, wherever it is in the log. Two rows with the
   same sentence and take number are refused.
-- Clips with a pause between them don't adjoin. Audio that the log doesn't cover is never played.
+- Clips with a pause between them adjoin only if it's kept. No other audio that the log doesn't cover
+  is ever played.
 - A volume may be short: with 80-minute volumes, a chapter of 82 before nine of 79 is split into 72
   and 10.
 - A mistake in an input stops the run before anything is written. The mistakes reported are those of
@@ -49,7 +52,8 @@
 - Both versions break into volumes at the same places.
 - A volume ends with a heading whose text is in the next one only if there's no other way to divide
   the book.
-- A sentence that, with its notes, is longer than a volume is refused.
+- A sentence that, with its notes and any kept pauses, is longer than a volume is refused. A pause is
+  never cut to make it fit.
 - In a draft, unrecorded sentences take no time, so the volumes may move once they're recorded. A
   recorded note plays even if its sentence is missing.
 - The command takes a file for its own only if it has the checksum that the folder's booknav.sha256
@@ -66,6 +70,7 @@
 - A draft gets no DAISY folders, and like any run it removes those of the run before.
 - In DAISY, page `0` has a leading 0, so it's a special page. A normal page may have any number of
   digits.
+- In DAISY, upper and lower case may be mixed, so `a.Wav` is accepted and page `Xiv` is a front page.
 - The ids in DAISY files come from a sentence's place, and never from the book's own ids.
 - XML can't hold U+FFFE or U+FFFF, so the DAISY files have U+FFFD in their place.
 - A DAISY number takes more digits when it needs them, as in daisy-100, 10000.smil and 100:00:00.000.
