@@ -14,6 +14,7 @@ import ./daisy_input
 import ./edition { Edition }
 import ./out_folder
 import ./output
+import ./pauses
 import ./playlist
 import ./problems { Problems }
 import ./recordings
@@ -36,6 +37,7 @@ data Options {
   log: cli.File,                      // a CSV of the takes
   out: cli.File,                      // the folder to write, in place of an earlier run's
   volume_length: VolumeLength = 10h,  // the longest that a volume may be, such as 80m
+  keep_pauses: PauseLength = 0s,      // the longest pause between sentences to keep, such as 1500ms
   audio: AudioFolder = "..",          // the path from the output folder to the recordings
   daisy: Bool,                        // also write each volume as a DAISY 2.02 folder
 }
@@ -49,6 +51,8 @@ Options is cli.Cli {
 }
 
 type VolumeLength = Duration where it >= 1ms, "has to be at least 1ms"
+
+type PauseLength = Duration where it >= 0s, "can't be negative"
 
 type AudioFolder = Text
   where starts_playlist_line(it), "can't be blank, start with # or have a control character"
@@ -132,11 +136,12 @@ fn load(options: Options) -> (Edition, List<to_record.Item>, Daisy?) {
     fail bad_input(options.log, found)
   }
 
-  readings = selection.select(text, takes) catch found { fail bad_input(options.log, found) }
+  chosen = selection.select(text, takes) catch found { fail bad_input(options.log, found) }
   if options.daisy {
-    daisy_input.check_recordings(readings, takes) catch found { fail bad_input(options.log, found) }
+    daisy_input.check_recordings(chosen, takes) catch found { fail bad_input(options.log, found) }
   }
 
+  readings = pauses.keep_short(chosen, takes, options.keep_pauses.ms())
   assembled = edition.assemble(
     text,
     readings,

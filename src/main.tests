@@ -714,3 +714,132 @@ test "a book with odd text, ids and pages, and a volume that starts in a section
       """)
   })
 }
+
+const paused_book = """
+  title Prov
+  identifier C90001
+  language sv
+  publisher Exempelbiblioteket
+  date 2026-11-30
+  page 1
+  h1 a Ett
+  s b Första meningen.
+  note n En not.
+  s c Andra meningen.
+  page 2
+  h1 d Två
+  s e Tredje meningen.
+  """
+
+// The pauses are 400, 1,000, 300, 1,001 and 250 ms.
+const paused_takes = """
+  a,1,dag1.wav,500,1500,approved
+  b,1,dag1.wav,1900,3900,approved
+  n,1,dag1.wav,4900,5900,approved
+  c,1,dag1.wav,6200,8200,approved
+  d,1,dag1.wav,9201,10201,approved
+  e,1,dag1.wav,10451,12451,approved
+
+  """
+
+fn with_paused_book(takes: Str, scene: fn()) {
+  with_example(() => {
+    write_file("book.txt", paused_book)
+    write_file("recordings.csv", "recording,length_ms\ndag1.wav,30000\nomtag.wav,9000\n")
+    write_file("log.csv", log_header + takes)
+    scene()
+  })
+}
+
+const table_header = "volume         full     no notes  starts at\n"
+
+test "the lengths count the pauses that are kept, and a note's goes with it" with scenarios {
+  retaken = paused_takes + "b,2,omtag.wav,1800,4000,approved"
+  out_of_order =
+    paused_takes.replace("9201,10201", "22200,23200").replace("10451,12451", "20000,22000")
+  cases: List<(Text, Text, Text)> = [
+    (paused_takes, "1s", "0:00:10.950  0:00:09.650"),
+    (paused_takes, "999ms", "0:00:09.950  0:00:08.650"),
+    (paused_takes, "999.9ms", "0:00:09.950  0:00:08.650"),
+    (paused_takes, "0s", "0:00:09.000  0:00:08.000"),
+    (retaken, "1s", "0:00:09.750  0:00:08.450"),
+    (out_of_order, "1s", "0:00:10.700  0:00:09.400"),
+  ]
+
+  (takes, longest, lengths) = cases[each(0..6)]
+  with_paused_book(takes, () => {
+    expect run_command("{inputs} --out out --keep-pauses {longest}")
+      == CommandResult { stdout: "{table_header}     1  {lengths}  Ett\n" }
+  })
+}
+
+test "a volume's last sentence keeps its pause, and a jump goes past it" with scenarios {
+  with_paused_book(paused_takes, () => {
+    expect run_command("{inputs} --out out --keep-pauses 2s --daisy --volume-length 8900ms")
+      == CommandResult {
+        stdout: """
+          volume         full     no notes  starts at
+               1  0:00:08.701  0:00:07.401  Ett
+               2  0:00:03.250  0:00:03.250  Två
+          DAISY 2.02: SMIL files 2, headings 2, pages 2 (front 0, normal 2, special 0), notes 1
+
+          """,
+      }
+
+    expect clips_in("out/volume-01.full.m3u8") == ["0.500 9.201 ../dag1.wav"]
+    expect clips_in("out/volume-01.no-notes.m3u8")
+      == ["0.500 4.900 ../dag1.wav", "6.200 9.201 ../dag1.wav"]
+    expect json_at("out/volume-02.full.json", "pages")
+      == `[{"label":"2","sentence":"d","start":{"playlist_ms":0,"clip_index":0,"recording_ms":9201}}]`
+  })
+}
+
+test "there's no pause before a sentence that's still to record" with scenarios {
+  with_paused_book(paused_takes.replace("b,1,dag1.wav,1900,3900,approved\n", ""), () => {
+    expect run_command("{inputs} --out out --keep-pauses 5s") == CommandResult {
+      exit_code: 1,
+      stdout: "{table_header}     1  0:00:08.551  0:00:07.251  Ett\n",
+      stderr: "booknav: this is a draft, with 1 sentence still to record (see to-record.csv)\n",
+    }
+  })
+}
+
+test "a rejected false start in a short pause isn't heard" with scenarios {
+  with_paused_book(paused_takes + "d,2,dag1.wav,8500,8900,rejected", () => {
+    expect run_command("{inputs} --out out --keep-pauses 2s").exit_code == 0
+    expect clips_in("out/volume-01.full.m3u8")
+      == ["0.500 8.200 ../dag1.wav", "9.201 12.451 ../dag1.wav"]
+  })
+}
+
+test "a sentence and its note have to fit in a volume with their pauses" with scenarios {
+  with_paused_book(paused_takes, () => {
+    command = "{inputs} --out out --keep-pauses 1s --volume-length"
+    expect run_command("{command} 4300ms").exit_code == 0
+    expect run_command("{command} 4299ms") == CommandResult {
+      exit_code: 2,
+      stderr: "booknav: \"b\", with any notes, is longer than a volume of 4.299s\n",
+    }
+  })
+}
+
+test "a take with a kept pause still has to be one that DAISY can play" with scenarios {
+  with_example(() => {
+    write_short_book(
+      daisy_book + "s c C.",
+      "b,1,b.flac,0,2000,approved\nc,1,b.flac,2500,3000,approved",
+    )
+    expect run_command("{inputs} --out out --daisy --keep-pauses 1s") == CommandResult {
+      exit_code: 2,
+      stderr: "log.csv:3: DAISY plays only .wav, .mp2 and .mp3, not \"b.flac\"\n",
+    }
+  })
+}
+
+test "a negative or unreadable length of pause is refused" with scenarios {
+  with_paused_book(paused_takes, () => {
+    run = run_command("{inputs} --out out --keep-pauses {each("-1s", "-1us", "1500", "kort")}")
+    expect run.exit_code == 2 and run.stdout == "" and run.stderr.contains("--keep-pauses")
+    expect output_paths().is_empty()
+  })
+}
