@@ -1,6 +1,7 @@
 // The finished talking book: its volumes, each with both playlists.
 
 import ./book { Book }
+import ./pauses
 import ./playlist { Playlist, Version }
 import ./selection { Reading }
 import ./timing_log { Take }
@@ -39,15 +40,19 @@ pub spec fn readings_in(assembled: Edition) -> [Reading] {
 
 // Whether someone who plays the volumes in turn hears this book in these takes, as rules 1 to 4 in
 // NOTES.md say.
-pub spec fn is_edition_of(assembled: Edition, text: Book, takes: [Take], limit: Int) -> Bool {
+pub spec fn is_edition_of(
+  assembled: Edition,
+  text: Book,
+  takes: [Take],
+  max_pause_ms: Int,
+  limit: Int,
+) -> Bool {
   readings = readings_in(assembled)
   full = assembled.volumes.flat_map(volume => playlist.heard(volume.full.clips))
   no_notes = assembled.volumes.flat_map(volume => playlist.heard(volume.no_notes.clips))
 
   readings.map(reading => reading.sentence) == text.sentences
-    and (every position, reading in readings {
-      selection.is_latest_approved(reading.clip, position, takes)
-    })
+    and pauses.are_latest_with_pauses(readings, takes, max_pause_ms)
     and full == playlist.wanted(readings, :full)
     and no_notes == playlist.wanted(readings, :no_notes)
     and full.all_distinct(moment => moment)

@@ -105,7 +105,13 @@ fn load(options: Options) -> (Edition, List<to_record.Item>, Daisy?) {
   // It returns the edition of the book and the log that it read, and all that's missing from it.
   claim if succeeds {
     any timing_log.parse(_, text, _) returned takes {
-      edition.is_edition_of(result.0, text, takes, options.volume_length.ms())
+      edition.is_edition_of(
+        result.0,
+        text,
+        takes,
+        options.keep_pauses.ms(),
+        options.volume_length.ms(),
+      )
     }
   }
 
@@ -155,7 +161,7 @@ fn load(options: Options) -> (Edition, List<to_record.Item>, Daisy?) {
     }
   }
 
-  // `select` refused any overlap, so neither version repeats a millisecond.
+  // `select` refused any overlap and the pauses add none, so neither version repeats a millisecond.
   proof playlist.nothing_is_heard_twice(readings, :full)
   proof playlist.nothing_is_heard_twice(readings, :no_notes)
   unrecorded = to_record.list(readings, takes)

@@ -4,12 +4,88 @@ import ./recordings { Clip }
 import ./selection { Reading }
 import ./timing_log { Take }
 
+// Whether any take in the log, played or not, has some of the recording from `start` to `end`.
+pub spec fn is_marked(recording: Str, start: Int, end: Int, takes: [Take]) -> Bool {
+  any logged in takes {
+    logged.clip.recording == recording and logged.clip.start < end and start < logged.clip.end
+  }
+}
+
+// How many milliseconds are kept after the take `own`, if the next sentence plays `next`.
+pub spec fn kept_ms(own: Clip, next: Clip?, takes: [Take], max_ms: Int) -> Int {
+  following = next else return 0
+  length = following.start - own.end
+  is_kept = following.recording == own.recording
+    and 0 < length <= max_ms
+    and not is_marked(own.recording, own.end, following.start, takes)
+  if is_kept { length } else { 0 }
+}
+
+// Whether the reading at `at` plays the take `own`, and then its pause just if that's to be kept.
+pub spec fn plays_with_pause(
+  readings: [Reading],
+  at: Int,
+  own: Clip,
+  takes: [Take],
+  max_ms: Int,
+) -> Bool {
+  readings.get(at)?.clip is some(clip)
+    and clip.recording == own.recording
+    and clip.start == own.start
+    and clip.end == own.end + kept_ms(own, readings.get(at + 1)?.clip, takes, max_ms)
+}
+
+// Whether each sentence plays its latest approved take and any kept pause, or else has no such
+// take.
+pub spec fn are_latest_with_pauses(readings: [Reading], takes: [Take], max_ms: Int) -> Bool {
+  every at, reading in readings {
+    if reading.clip is none {
+      selection.is_latest_approved(none, at, takes)
+    } else {
+      any chosen in takes {
+        selection.is_latest_approved(chosen.clip, at, takes)
+          and plays_with_pause(readings, at, chosen.clip, takes, max_ms)
+      }
+    }
+  }
+}
+
+spec fn is_inside(inner: Clip, outer: Clip) -> Bool {
+  inner.recording == outer.recording and outer.start <= inner.start and inner.end <= outer.end
+}
+
+spec fn are_in_order(clips: [Clip]) -> Bool {
+  every at, later in clips {
+    every earlier in 0..at {
+      clips[earlier].recording < later.recording
+        or (clips[earlier].recording == later.recording
+          and clips[earlier].start <= later.start
+          and clips[earlier].end <= later.end)
+    }
+  }
+}
+
 // Returns the takes' clips by recording and start, less each that lies inside an earlier one. So
 // a recording's ends are in order too.
 fn marked_audio(takes: [Take]) -> List<Clip> {
+  claim are_in_order(result)
+  claim every clip in result {
+    any logged in takes { logged.clip == clip }
+  }
+
+  claim every logged in takes {
+    any clip in result { is_inside(logged.clip, clip) }
+  }
+
   in_order = takes.map(logged => logged.clip).sorted_by(clip => (clip.recording[..], clip.start))
   var marked = List<Clip>()
-  for clip in in_order {
+  for at, clip in in_order {
+    invariant are_in_order(marked)
+    invariant every kept in marked { in_order[..at].has(kept) }
+    invariant every done in in_order[..at] {
+      any kept in marked { is_inside(done, kept) }
+    }
+
     if marked.last() is some(last) and last.recording == clip.recording and clip.end <= last.end {
       continue
     }
@@ -22,6 +98,10 @@ fn marked_audio(takes: [Take]) -> List<Clip> {
 
 // Of the marked clips that start before the pause ends, the last one reaches farthest.
 fn is_clear(pause: Clip, marked: [Clip]) -> Bool {
+  proved require are_in_order(marked)
+
+  claim result == every clip in marked { selection.are_apart(pause, clip) }
+
   started = marked.partition_point(clip => {
     (clip.recording[..], clip.start) < (pause.recording[..], pause.end)
   })
@@ -38,6 +118,18 @@ fn pause_between(own: Clip, next: Clip) -> Clip? {
 // Lengthens each chosen take by its pause, if that's at most `max_ms`. A pause with any part of a
 // take in it is cut, or a listener would hear a rejected take, or a sentence twice.
 pub fn keep_short(take readings: List<Reading>, takes: [Take], max_ms: Int) -> List<Reading> {
+  proved require selection.share_no_audio(readings)
+  proved require every at, reading in readings {
+    selection.is_latest_approved(reading.clip, at, takes)
+  }
+
+  claim result.map(reading => reading.sentence) == (old readings).map(reading => reading.sentence)
+  claim are_latest_with_pauses(result, takes, max_ms)
+  claim if max_ms == 0 { result == old readings }
+
+  // Nothing is heard twice.
+  claim selection.share_no_audio(result)
+
   // A run that keeps no pauses needn't sort the log.
   if max_ms == 0 { return readings }
 

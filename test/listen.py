@@ -10,7 +10,8 @@ import os
 import random
 import string
 import subprocess
-from dataclasses import dataclass
+from dataclasses import dataclass, replace
+from functools import cache
 from urllib.parse import unquote, urljoin, urlsplit
 
 import daisy_player
@@ -32,8 +33,11 @@ def odd_name(rng):
     return f"omtag/å{''.join(rng.choices(pieces, k=6))}.wav"
 
 
-def generate(rng, size, chance_of_draft):
-    """Writes the three inputs, and returns the book's sentences."""
+def generate(rng, size, chance_of_draft, is_untidy=False):
+    """Writes the three inputs, and returns the book's sentences.
+
+    An untidy log has more pauses, sentences read out of order, and unplayed takes that overlap others.
+    """
     book, lines, page = [], ["title Prov"], 0
     for number in range(size):
         kind = rng.choice(["h1", "h2", "h3"] + ["s"] * 8 + ["note"] * (3 if book else 0))
@@ -46,17 +50,24 @@ def generate(rng, size, chance_of_draft):
         lines.append(f"{kind} {book[-1].id} {book[-1].text}")
 
     lengths, log = {"dag 1.wav": 0, odd_name(rng): 0}, []
-    for sentence in book:
+    order, gaps = range(size), [0, 0, 0, 1, 700]
+    if is_untidy:
+        order, gaps = sorted(order, key=lambda at: at + rng.uniform(0, 2)), [*range(12), 700]
+    for sentence in (book[at] for at in order):
         statuses = rng.choices(["approved", "pending", "rejected"], k=rng.choice([0, 0, 0, 1, 3]))
         if rng.random() >= chance_of_draft:
             statuses.insert(rng.randint(0, len(statuses)), "approved")
         for number, status in enumerate(statuses, 8):
             [recording] = rng.choices(list(lengths), [5, 1])
-            start = lengths[recording] + rng.choice([0, 0, 0, 1, 700])
+            start = lengths[recording] + rng.choice(gaps)
             end = lengths[recording] = start + rng.randint(1, 9)
             log.append([sentence.id, number, recording, start, end, status])
             if status == "approved":
                 sentence.take = (recording, start, end)
+        if is_untidy and sentence.take and rng.random() < 0.2:
+            end = rng.randint(max(1, lengths[recording] - 30), lengths[recording])
+            status = rng.choice(["approved", "pending", "rejected"])
+            log.append([sentence.id, 1, recording, max(0, end - rng.randint(1, 40)), end, status])
     rng.shuffle(log)
 
     with open("book.txt", "w", encoding="utf-8") as file:
@@ -104,14 +115,19 @@ def read(name):
         return file.read()
 
 
+@cache
+def recording_at(playlist, entry):
+    path = unquote(urlsplit(urljoin(f"file:///out/{playlist}", entry)).path)
+    return os.path.relpath(path, f"/{AUDIO}")
+
+
 def read_playlist(name):
     clips, times = [], []
     for line in read(name).removesuffix("\n").split("\n"):
         if line.startswith("#EXTVLCOPT:"):
             times.append(int(line.split("=")[1].replace(".", "")))
         elif not line.startswith("#"):
-            path = unquote(urlsplit(urljoin(f"file:///out/{name}", line)).path)
-            clips.append((os.path.relpath(path, f"/{AUDIO}"), *times))
+            clips.append((recording_at(name, line), *times))
             times = []
     return clips
 
@@ -154,10 +170,27 @@ def check_version(stem, sentences):
     return len(heard)
 
 
-def check(book, limit, catalog=None):
+def with_pauses(book, longest):
+    """Returns the book with each kept pause as the end of its sentence's take."""
+    with open("log.csv", encoding="utf-8", newline="") as file:
+        marked = set(play((r["recording"], int(r["start_ms"]), int(r["end_ms"])) for r in csv.DictReader(file)))
+    paused = list(book)
+    for at, (own, following) in enumerate(zip(book, book[1:])):
+        if own.take and following.take and own.take[0] == following.take[0]:
+            recording, start, end = own.take
+            pause = range(end, following.take[1])
+            if len(pause) <= longest and not any((recording, ms) in marked for ms in pause):
+                paused[at] = replace(own, take=(recording, start, end + len(pause)))
+    return paused
+
+
+def check(book, limit, catalog=None, longest_pause=None):
     """Runs the program and checks all that it wrote, with --daisy if there's a catalog."""
     command = [os.environ["PROGRAM"], "book.txt", "recordings.csv", "log.csv", "--out", "out"]
     options = ["--volume-length", f"{limit}ms", "--audio", f"../{AUDIO}"] + ["--daisy"] * bool(catalog)
+    if longest_pause is not None:
+        options += ["--keep-pauses", f"{longest_pause}ms"]
+        book = with_pauses(book, longest_pause)
     run = subprocess.run([*command, *options], capture_output=True)
     unrecorded = [(s.id, s.text) for s in book if not s.take]
     assert run.returncode == (1 if unrecorded else 0), run.stderr
@@ -199,8 +232,14 @@ for seed in range(100):
     check(book, limit)
     check(book, limit, fit_for_daisy(rng, book))
 
+    book = generate(rng, rng.randint(1, 80), rng.choice([0, 0, 0.2]), is_untidy=True)
+    check(book, 3 * limit, longest_pause=rng.randint(0, 12))
+    check(book, 3 * limit, fit_for_daisy(rng, book), longest_pause=699)
+
 print("100,000 sentences, about three times the Bible")
 rng = random.Random(0)
 book = generate(rng, 100_000, 0)
 check(book, 20_000)
 check(book, 200_000, fit_for_daisy(rng, book))
+book = generate(rng, 100_000, 0, is_untidy=True)
+check(book, 20_000, longest_pause=699)
