@@ -7,7 +7,7 @@ import ./playlist { Version }
 import ./recordings { Clip }
 import ./selection { Reading }
 
-// A sentence with its take. `has_note` says that the lines of its note come next.
+// A sentence with its audio. `has_note` says that the lines of its note come next.
 pub data Par { sentence: Sentence, clip: Clip, has_note: Bool }
 
 // `elapsed_ms` is how much of the book comes before this file, with notes on.
@@ -38,7 +38,7 @@ pub spec fn heard(pars: [Par], version: Version) -> [(Text, Int)] {
   pars.flat_map(par => audio(par, version))
 }
 
-// Whether there's a par for each sentence, in order, with the whole of its take.
+// Whether there's a par for each sentence, in order, with the whole of its clip.
 pub spec fn are_pars_of(pars: [Par], readings: [Reading]) -> Bool {
   pars.size == readings.size and every at, par in pars {
     par.sentence == readings[at].sentence

@@ -130,6 +130,20 @@ pub fn keep_short(take readings: List<Reading>, takes: [Take], max_ms: Int) -> L
   // Nothing is heard twice.
   claim selection.share_no_audio(result)
 
+  // A sentence starts where it did, so no jump lands in a pause, and it gains no millisecond of any
+  // take, so nothing that's rejected, pending or replaced is added.
+  claim every at, reading in result {
+    if reading.clip is some(clip) {
+      (old readings)[at].clip is some(own)
+        and clip.start == own.start
+        and every ms in own.end..clip.end {
+          not any logged in takes {
+            logged.clip.recording == clip.recording and logged.clip.start <= ms < logged.clip.end
+          }
+        }
+    }
+  }
+
   // A run that keeps no pauses needn't sort the log.
   if max_ms == 0 { return readings }
 

@@ -35,7 +35,7 @@ pub spec fn wanted_of(reading: Reading, version: Version) -> [(Text, Int)] {
   if is_wanted(reading, version) and reading.clip is some(clip) { audio(clip) } else { [] }
 }
 
-// What a listener should hear: each sentence's take, once and in order.
+// What a listener should hear: each sentence's clip, once and in order.
 pub spec fn wanted(readings: [Reading], version: Version) -> [(Text, Int)] {
   readings.flat_map(reading => wanted_of(reading, version))
 }

@@ -5,7 +5,8 @@ import ./problems { Problem }
 import ./recordings { Clip }
 import ./timing_log { Take }
 
-// A sentence and its audio. `clip` is none until the sentence has an approved take.
+// A sentence and its audio. `clip` is none until the sentence has an approved take. Once
+// `pauses.keep_short` has run, it ends with any pause that's kept.
 pub data Reading { sentence: Sentence, clip: Clip? }
 
 pub spec fn has_unique_ids(readings: [Reading]) -> Bool {
