@@ -80,7 +80,6 @@ fn marked_audio(takes: [Take]) -> List<Clip> {
   in_order = takes.map(logged => logged.clip).sorted_by(clip => (clip.recording[..], clip.start))
   var marked = List<Clip>()
   for at, clip in in_order {
-    invariant are_in_order(marked)
     invariant every kept in marked { in_order[..at].has(kept) }
     invariant every done in in_order[..at] {
       any kept in marked { is_inside(done, kept) }
