@@ -16,6 +16,7 @@ Build it with `stet build`, which writes tmp/main. Then try the example:
 |-|-|
 | `--out DIR` | The folder to write. It replaces an earlier run's as a whole, and refuses one that holds anything else, or a file that you've edited. |
 | `--volume-length TIME` | The longest that a volume may be with notes on, such as `80m` or `1h30m`. The default is `10h`. |
+| `--keep-pauses TIME` | The longest pause between two sentences to keep, such as `1500ms`. The default is `0s`, which keeps none. |
 | `--audio PATH` | Where the recordings are, as seen from DIR. The default is `..`, the folder that holds DIR. |
 | `--daisy` | Also writes a DAISY 2.02 folder for each volume, unless the book is a draft. |
 
@@ -74,6 +75,18 @@ equally good breaks, each volume ends at the one that's nearest to an even share
 section is split between two sentences only if it's too long for a volume, counting any headings
 just above it.
 
+## Pauses
+If the log marks only the speech, `--keep-pauses` lets the narrator breathe. A sentence has a pause
+when the book's next sentence has its chosen take later in the same recording. The pause runs from
+the one take's end to the other's start. Headings and note lines count as sentences here.
+
+- A pause of at most TIME is kept, and a longer one is cut out whole.
+- **A pause is also cut out whole if any take in the log reaches into it,** such as a rejected false
+  start or another sentence. Whatever the log leaves out is taken for silence, so log false starts.
+- A kept pause becomes the end of the sentence before it, in the playlists, in DAISY and in every
+  length. So a volume's last sentence keeps its pause, and a jump never lands in one.
+- With notes off, a note line's pause goes with it, and the pause just before the note stays.
+
 ## DAISY
 With `--daisy`, the book has to start with an h1, no heading may be over one level deeper than the
 previous one, and every chosen take has to be in a .wav, .mp2 or .mp3. A line follows the table:
@@ -91,6 +104,10 @@ To make a disc, copy the folder's files onto it, and beside them the recordings 
 the paths given there. `--audio` has no effect on those. Don't gather them in the DAISY folder
 itself, since the next run refuses a folder that holds anything edited or added.
 
+**An old player may not follow an escaped name.** DAISY refers to a recording by a URL, so
+`dag 1/ö.wav` is written `dag%201/%C3%B6.wav`. A path that has only a to z, A to Z, digits and
+`-._~/` is written as it is.
+
 A page is normal if it's digits with no leading 0, a front page if it has only the letters ivxlcdm,
 and otherwise special. A sentence's note lines make one note, whose link goes to that sentence.
 
@@ -100,8 +117,11 @@ that were read, and end at the list of files that's handed over to be saved.
 - No two sentences have the same id. Each row of the log becomes a take of the sentence that it
   names, inside its recording, and no two takes of a sentence have the same number.
 - Each sentence gets its approved take with the highest number, or none if no take is approved.
-- Played in turn, the volumes' playlists are those takes, millisecond for millisecond, once each and
-  in the book's order. The playlists without notes are the same, less the notes.
+- A sentence's pause is kept, whole, just if it's at most `--keep-pauses` long and no take in the log
+  has any of it.
+- Played in turn, the volumes' playlists are those takes, each followed by any kept pause, millisecond
+  for millisecond, once each and in the book's order. The playlists without notes are the same, less
+  the notes and their own pauses.
 - No millisecond of a recording plays twice, and a log is refused for an overlap only if two chosen
   takes have one. Recordings go by their names, so two names for one file count as two recordings.
 - Clips that follow each other in a playlist and adjoin in a recording are joined.
@@ -119,8 +139,8 @@ that were read, and end at the list of files that's handed over to be saved.
 
 These are proved of DAISY. They end at the lists of SMIL files and links, before those become XML.
 - A book gets DAISY just if it was asked for and no sentence is left to record.
-- Each volume's SMIL files have that volume's sentences, in order, each with its whole take. They
-  play just the audio of its playlists, with notes on or off.
+- Each volume's SMIL files have that volume's sentences, in order, each with its whole take and any
+  kept pause. They play just the audio of its playlists, with notes on or off.
 - A SMIL file starts at each heading and each volume's start, and nowhere else, and the files are
   numbered through the book.
 - The navigation has every heading, page and note, in order, and nothing else. Each link names the
