@@ -112,13 +112,14 @@ A page is normal if it's digits with no leading 0, a front page if it has only t
 and otherwise special. A sentence's note lines make one note, whose link goes to that sentence.
 
 ## What's proved, and what's tested
-These are proved of every run that saves a book. The proofs start at the sentences and the CSV rows
-that were read, and end at the list of files that's handed over to be saved.
+These are proved of every run that saves a book. They cover what the command works out from the
+sentences, rows and options that it has read. Reading those, and writing the M3U, CSV and XML text,
+is only tested.
 - No two sentences have the same id. Each row of the log becomes a take of the sentence that it
   names, inside its recording, and no two takes of a sentence have the same number.
 - Each sentence gets its approved take with the highest number, or none if no take is approved.
-- A sentence's pause is kept, whole, just if it's at most `--keep-pauses` long and no take in the log
-  has any of it.
+- A sentence's pause is kept whole if it's at most `--keep-pauses` long and no take in the log
+  reaches into it. Otherwise none of it is kept.
 - Played in turn, the volumes' playlists are those takes, each followed by any kept pause, millisecond
   for millisecond, once each and in the book's order. The playlists without notes are the same, less
   the notes and their own pauses.
@@ -126,35 +127,39 @@ that were read, and end at the list of files that's handed over to be saved.
   takes have one. Recordings go by their names, so two names for one file count as two recordings.
 - Clips that follow each other in a playlist and adjoin in a recording are joined.
 - Every sentence is in exactly one volume, with its notes, and no volume is over the limit.
-- Each volume and version has two files under its own name, both made from its own playlist.
+- Each volume gets its own playlist and navigation file, both with notes and without.
 - A navigation file's JSON has a point for each of that volume's headings, pages and sentences, in
   order, and no other. With notes off, it leaves out the notes.
 - A point's three numbers all lead to its own sentence's first millisecond, in both versions, and it
   has none if that sentence isn't recorded. A note's `skip_to_ms` is where the next recorded
   sentence that isn't a note starts, or else the playlist's end.
 - contents.json has each volume's lengths and the volume of every heading and page, and says that
-  the book is complete just if every sentence has a take.
+  the book is complete if every sentence has an approved take, and otherwise that it isn't.
 - The list to record has exactly the sentences that got no take. The run exits with 0 only if that
   list is empty, and with 1 only if it isn't.
 
-These are proved of DAISY. They end at the lists of SMIL files and links, before those become XML.
-- A book gets DAISY just if it was asked for and no sentence is left to record.
+These are proved of DAISY, before it's written out as XML.
+- A book gets DAISY if it was asked for and no sentence is left to record, and never otherwise.
 - Each volume's SMIL files have that volume's sentences, in order, each with its whole take and any
-  kept pause. They play just the audio of its playlists, with notes on or off.
+  kept pause. That's the same audio as its playlists, with notes on or off. The marks that tell a
+  player to skip a note are only tested.
 - A SMIL file starts at each heading and each volume's start, and nowhere else, and the files are
   numbered through the book.
-- The navigation has every heading, page and note, in order, and nothing else. Each link names the
-  volume, the SMIL file and the place in it of its own sentence's take.
+- The navigation has every heading, page and note, in order, and nothing else. Each link leads to
+  its own sentence's take, in the right volume and SMIL file.
 
 It's also proved that a run changes files only by replacing the output folder. It does that only if
 the folder was missing, or each file in it and in its DAISY folders had the checksum that an earlier
 run recorded for it. Computing the checksums, and writing and reading that record, is only tested.
-**A file that's saved in the folder between the run's last look at it and the swap is lost** (a
-known limit in NOTES.md).
+**Don't add or edit a file in the output folder during a run.** A change that comes after the run
+has checked for it, and before the folder is replaced, is lost (a known limit in NOTES.md).
 
 The rest is only tested:
-- Reading the book's lines, the CSV and the recordings' lengths, and that valid input is accepted,
-  with no panic.
+- Reading the options and the book's lines, which includes finding the sentence that each page
+  starts on, and that valid input is accepted, with no panic.
+- Reading the recordings' lengths, and splitting the CSV into rows. **A stray quote, such as a ditto
+  mark, can hide a row of the log,** so that an older take plays. Most such logs are refused, but not
+  all (see REVIEWS.md).
 - Writing a playlist as M3U and the list to record as CSV, the rest of that list's columns, the title
   and the author, and getting the files onto the disk. test/listen.py follows the saved files as a
   player would, on generated books of up to 100,000 sentences. They haven't been tried in a real
@@ -163,7 +168,7 @@ The rest is only tested:
   notes' numbers and audio.txt. test/daisy_player.py plays every volume and follows every link, on
   the same generated books. The files haven't been tried in a real player or a DAISY validator.
 - Finding the mistakes that only `--daisy` refuses.
-- That the best breaks are chosen, and that a book is refused for length only if a sentence and its
-  notes can't fit. Both are compared with every possible division of small books.
+- That the best breaks are chosen, and that a book is refused for length only if a sentence can't fit
+  with its notes and kept pauses. Both are compared with every possible division of small books.
 - That an output folder which holds an input is refused, and that a crash or a second run leaves the
   folder all old or all new.
