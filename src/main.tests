@@ -495,6 +495,62 @@ test "ditto marks in the log don't hide a retake" with scenarios {
   })
 }
 
+const not_one_line = "a quote isn't closed on its line, and a row has to be on one line"
+
+test "a stray quote hides no retake, however the rows around it look" with scenarios {
+  logs = [
+    // The row with the first ditto mark leaves off its last cell.
+    (
+      3,
+      """
+        sentence,take,recording,start_ms,end_ms,status,narrator,remark
+        h,1,r.wav,0,1000,approved,Eva,
+        a,1,r.wav,1000,2000,approved,"
+        a,2,r.wav,5000,6000,approved,",omtag
+        """,
+    ),
+    // The retake has a remark of two lines.
+    (
+      3,
+      """
+        sentence,take,recording,start_ms,end_ms,status,narrator,remark,date
+        h,1,r.wav,0,1000,approved,Eva,,7/1
+        a,1,r.wav,1000,2000,approved,",,7/1
+        a,2,r.wav,5000,6000,approved,","omtag
+        hosta",8/1
+        """,
+    ),
+    // The quote opens in the header.
+    (
+      1,
+      """
+        sentence,take,recording,start_ms,end_ms,status,"narrator
+        a,2,r.wav,5000,6000,approved,"
+        h,1,r.wav,0,1000,approved,Eva
+        a,1,r.wav,1000,2000,approved,Eva
+        """,
+    ),
+  ]
+
+  (line, log) = logs[each(0..3)]
+  with_example(() => {
+    write_file("book.txt", "title Prov\nh1 h Ett\ns a Hej.\n")
+    write_file("recordings.csv", "recording,length_ms\nr.wav,90000\n")
+    write_file("log.csv", log)
+    expect run_command("{inputs} --out out")
+      == CommandResult { exit_code: 2, stderr: "log.csv:{line}: {not_one_line}\n" }
+    expect output_paths().is_empty()
+  })
+}
+
+test "a remark of two lines is refused in the recordings too" with scenarios {
+  with_example(() => {
+    write_file("recordings.csv", "recording,length_ms,remark\nr.wav,90000,\"brus\ni början\"\n")
+    expect run_command("{inputs} --out out")
+      == CommandResult { exit_code: 2, stderr: "recordings.csv:2: {not_one_line}\n" }
+  })
+}
+
 const daisy_book = """
   title Prov
   identifier C90001
