@@ -45,7 +45,30 @@ fn find_separator(file: Str, columns: [Text]) -> csv.Separator {
   }) else panic("there are separators to try")
 }
 
+// Whether the line is a whole row of CSV by itself, which either is blank or was found under its
+// own number, with no cell from anywhere else.
+spec fn is_read_alone(line: Str, number: Int, separator: csv.Separator, found: [Row]) -> Bool {
+  any cells: List<Text> {
+    csv.is_next_row(cells, line, separator, true)
+      and ((every cell in cells { cell.is_blank() }) or any row in found {
+        row.line == number and every wanted in row.cells {
+          any cell in cells { wanted == unicode.trim(cell) }
+        }
+      })
+  }
+}
+
 fn read_rows(file: Str, columns: [Text]) -> List<Row> {
+  // No line below the header is hidden in another.
+  claim if succeeds and find_separator(file, columns) returns separator {
+    lines = file.lines()
+    every at, line in lines {
+      if line.size > 0 and (any above in 0..at { lines[above].size > 0 }) {
+        is_read_alone(line, at + 1, separator, result)
+      }
+    }
+  }
+
   separator = find_separator(file, columns)
   var reader = csv.reader(file, separator)
   names = read_names(edit reader)

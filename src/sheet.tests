@@ -26,6 +26,26 @@ test "rows that were typed by hand are all read, or else refused" (remarks: Rema
   expect found == expected
 }
 
+type Piece = word | number | comma | semicolon | quote | lf | cr_lf | cr
+type Pieces = List<Piece> where it.size <= 6
+
+const not_one_line = "a quote isn't closed on its line, and a row has to be on one line"
+
+test "a quoted cell in any row and column may hold anything but a line break" (pieces: Pieces) {
+  separator = each(",", ";")
+  row_at = each(0..3)
+  column_at = each(0..3)
+  text = pieces.map(piece => ["bra", "7", ",", ";", `""`, "\n", "\r\n", "\r"][Int(piece)]).join("")
+  var sheet: List<List<Text>> = [["name", "remark", "ms"], ["", "", ""], ["a", "", "1"]]
+  sheet[row_at][column_at] = "\"{sheet[row_at][column_at]}{text}\""
+  file = sheet.map(cells => cells.join(separator)).join(each("\n", "\r\n"))
+  if pieces.any(piece => piece is :lf | :cr_lf | :cr) {
+    expect mistakes(() => { _ = rows(file, ["name", "ms"]) }) == ["{row_at + 1}: {not_one_line}"]
+  } else if column_at == 1 {
+    expect rows(file, ["name", "ms"]).last() == Row { line: 3, cells: ["a", "1"] }
+  }
+}
+
 test "a spreadsheet's remark may have several lines" {
   remark = each("hosta\nta om", "hosta\r\nlågt, brus, ta om", "se sidan\n12, 13")
   expect rows("name,ms,remark\na,1,\"{remark}\"\nb,2,", ["name"])
