@@ -22,6 +22,7 @@
 9. In any DAISY volume, every heading, page and note takes me to the right volume and to its own
    sentence's first millisecond.
 10. Without `--keep-pauses`, no file has any pause in it.
+11. No quote can hide a row of my log: each line is read by itself, or the log is refused.
 
 ## Other rules
 - Known limit of rule 7, which the owner accepts: a file that's added or edited between the run's
@@ -39,8 +40,8 @@
   the first bad file, in the order book, recordings, log.
 - Every row of the log has to name a sentence of the book and fit inside a listed recording, even if
   its take was rejected.
-- A quoted cell may run over several lines, but not if two of those look like rows, with a cell for
-  each column and a whole number in one. A stray quote, such as a ditto mark, would hide a retake.
+- In the recordings and the log, a CR inside quotes counts as a line break, even with no LF after it.
+  Only the first row that isn't on one line is reported.
 - A take includes its start and not its end, so one may start where another ends.
 - Two chosen takes may not share any audio. Takes that aren't played may.
 - Ids and recording names have to match exactly. A recording's name is a path inside the audio

@@ -45,6 +45,8 @@ next heading or sentence that isn't a note.
 
 **The recordings** and **the log** are CSV, with commas or semicolons, and may have other columns
 too. Times are whole milliseconds, and a status is `approved`, `pending` or `rejected`.
+**A row has to be on one line.** A cell with a line break is refused in any column, and in the
+header, since a stray quote could hide a retake in it. So a remark of several lines is refused too.
 
     recording,length_ms
     dag1.wav,40000
@@ -113,8 +115,10 @@ and otherwise special. A sentence's note lines make one note, whose link goes to
 
 ## What's proved, and what's tested
 These are proved of every run that saves a book. They cover what the command works out from the
-sentences, rows and options that it has read. Reading those, and writing the M3U, CSV and XML text,
-is only tested.
+sentences, rows and options that it has read. Apart from the first point, reading those is only
+tested, as is writing the M3U, CSV and XML text.
+- No quote hides a row. Below the header, each line of the recordings and the log is read as a whole
+  row by itself, and is left out only if all its cells are blank.
 - No two sentences have the same id. Each row of the log becomes a take of the sentence that it
   names, inside its recording, and no two takes of a sentence have the same number.
 - Each sentence gets its approved take with the highest number, or none if no take is approved.
@@ -157,9 +161,8 @@ has checked for it, and before the folder is replaced, is lost (a known limit in
 The rest is only tested:
 - Reading the options and the book's lines, which includes finding the sentence that each page
   starts on, and that valid input is accepted, with no panic.
-- Reading the recordings' lengths, and splitting the CSV into rows. **A stray quote, such as a ditto
-  mark, can hide a row of the log,** so that an older take plays. Most such logs are refused, but not
-  all (see REVIEWS.md).
+- Reading the recordings' names and lengths, finding a CSV file's separator and columns, and
+  refusing a CR inside quotes.
 - Writing a playlist as M3U and the list to record as CSV, the rest of that list's columns, the title
   and the author, and getting the files onto the disk. test/listen.py follows the saved files as a
   player would, on generated books of up to 100,000 sentences. They haven't been tried in a real

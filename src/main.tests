@@ -6,6 +6,7 @@ import server/scenarios {
   remove_file, run_command, write_file,
 }
 import ./checksums
+import ./helpers { not_one_line }
 
 const example_book: [u8] = embed "../example/book.txt"
 const example_recordings: [u8] = embed "../example/recordings.csv"
@@ -488,14 +489,10 @@ test "ditto marks in the log don't hide a retake" with scenarios {
     ]
 
     write_file("log.csv", log.join("\n"))
-    expect run_command("{inputs} --out out") == CommandResult {
-      exit_code: 2,
-      stderr: "log.csv:3: a quote opens a cell that takes in what looks like another row\n",
-    }
+    expect run_command("{inputs} --out out")
+      == CommandResult { exit_code: 2, stderr: "log.csv:3: {not_one_line}\n" }
   })
 }
-
-const not_one_line = "a quote isn't closed on its line, and a row has to be on one line"
 
 test "a stray quote hides no retake, however the rows around it look" with scenarios {
   logs = [

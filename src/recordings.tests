@@ -1,4 +1,4 @@
-import ./helpers { mistakes }
+import ./helpers { mistakes, not_one_line }
 
 fn mistakes_in(file: Str) -> List<Text> {
   mistakes(() => { _ = parse(file) })
@@ -31,7 +31,7 @@ test "the limit is on all the recordings together" {
 }
 
 test "a name has to be a plain path inside the audio folder" {
-  name = each("", "/a.wav", "./a.wav", "../a.wav", "x//a.wav", "a\u{7f}.wav", "\"a\nb.wav\"")
+  name = each("", "/a.wav", "./a.wav", "../a.wav", "x//a.wav", "a\u{7f}.wav")
   expect mistakes_in("recording,length_ms\n{name},1\n")
     == ["2: expected the path of a file inside the audio folder, such as day1/a.wav"]
 }
@@ -39,7 +39,8 @@ test "a name has to be a plain path inside the audio folder" {
 test "reports a missing column and broken CSV" {
   expect mistakes_in("recording,seconds\n") == ["no column is named length_ms"]
   expect mistakes_in("") == ["no column is named recording", "no column is named length_ms"]
-  expect mistakes_in("recording,length_ms\n\"a,1\n") == ["2: a quote isn't closed"]
+  expect mistakes_in("recording,length_ms\n\"a,1\n") == ["2: {not_one_line}"]
+  expect mistakes_in("recording,length_ms\n\"a\nb.wav\",1\n") == ["2: {not_one_line}"]
 }
 
 test "two columns of remarks, or commas in one's name, don't get a sheet refused" {

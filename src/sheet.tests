@@ -1,4 +1,4 @@
-import ./helpers { mistakes }
+import ./helpers { mistakes, not_one_line }
 
 type Remark = empty | plain | ditto | opening_quote | closing_quote
 type Remarks = List<Remark> where it.size <= 5
@@ -29,8 +29,6 @@ test "rows that were typed by hand are all read, or else refused" (remarks: Rema
 type Piece = word | number | comma | semicolon | quote | lf | cr_lf | cr
 type Pieces = List<Piece> where it.size <= 6
 
-const not_one_line = "a quote isn't closed on its line, and a row has to be on one line"
-
 test "a quoted cell in any row and column may hold anything but a line break" (pieces: Pieces) {
   separator = each(",", ";")
   row_at = each(0..3)
@@ -46,10 +44,17 @@ test "a quoted cell in any row and column may hold anything but a line break" (p
   }
 }
 
-test "a spreadsheet's remark may have several lines" {
+test "a remark of several lines is refused where its row starts, whatever follows it" {
   remark = each("hosta\nta om", "hosta\r\nlågt, brus, ta om", "se sidan\n12, 13")
-  expect rows("name,ms,remark\na,1,\"{remark}\"\nb,2,", ["name"])
-    == [Row { line: 2, cells: ["a"] }, Row { line: 4, cells: ["b"] }]
+  ending = each(`"`, `" igen`, `",extra`, "")
+  expect mistakes(() => {
+    _ = rows("name,ms,remark\na,1,\"{remark}{ending}\nb,2,", ["name"])
+  }) == ["2: {not_one_line}"]
+}
+
+test "empty lines are skipped but counted, and only the file starts with a byte-order mark" {
+  expect rows("\u{feff}\r\n\nname,ms\n\na,1\r\n\r\n\u{feff}b,2\n", ["name"])
+    == [Row { line: 5, cells: ["a"] }, Row { line: 7, cells: ["\u{feff}b"] }]
 }
 
 type Filler = empty | word | commas | semicolons | bars | tabs
