@@ -548,6 +548,56 @@ test "a remark of two lines is refused in the recordings too" with scenarios {
   })
 }
 
+test "a chapter's number stays with its name, unless nothing else fits" with scenarios {
+  text = "title Prov\nh1 h Ett\ns a Hej.\nh1 n Kapitel 2\nh1 t Ön\ns b Slut.\n"
+  takes = """
+    sentence,take,recording,start_ms,end_ms,status,remark
+    h,1,r.wav,0,1000,approved,
+    a,1,r.wav,1000,2000,approved,"lågt, men bra"
+    n,1,r.wav,2000,3000,approved,\"\"\"\"
+    t,1,r.wav,3000,4000,approved,\"\"\"\"
+    b,1,r.wav,4000,6000,approved,
+
+    """
+
+  with_example(() => {
+    write_file("book.txt", text)
+    write_file("recordings.csv", "recording,length_ms\nr.wav,90000\n")
+    write_file("log.csv", takes)
+    expect run_command("{inputs} --out out --volume-length 5s") == CommandResult {
+      stdout: """
+        volume         full     no notes  starts at
+             1  0:00:02.000  0:00:02.000  Ett
+             2  0:00:04.000  0:00:04.000  Kapitel 2
+
+        """,
+    }
+
+    expect run_command("{inputs} --out out --volume-length 3s") == CommandResult {
+      stdout: """
+        volume         full     no notes  starts at
+             1  0:00:03.000  0:00:03.000  Ett
+             2  0:00:03.000  0:00:03.000  Ön
+
+        """,
+    }
+
+    // A note doesn't separate the two, and it's better to split the section.
+    write_file("book.txt", text.replace("h1 t", "note x En not.\nh1 t") + "s c Mer.\n")
+    more_takes = "x,1,r.wav,2500,3000,approved,\nc,1,r.wav,6000,8000,approved,\n"
+    write_file("log.csv", takes.replace("2000,3000", "2000,2500") + more_takes)
+    expect run_command("{inputs} --out out --volume-length 5s") == CommandResult {
+      stdout: """
+        volume         full     no notes  starts at
+             1  0:00:02.000  0:00:02.000  Ett
+             2  0:00:04.000  0:00:03.500  Kapitel 2
+             3  0:00:02.000  0:00:02.000  sentence c (not a heading)
+
+        """,
+    }
+  })
+}
+
 const daisy_book = """
   title Prov
   identifier C90001
