@@ -23,6 +23,8 @@
    sentence's first millisecond.
 10. Without `--keep-pauses`, no file has any pause in it.
 11. No quote can hide a row of my log: each line is read by itself, or the log is refused.
+12. A volume ends between two headings of one level only if every other division has a break that's
+    as bad or worse.
 
 ## Other rules
 - Known limit of rule 7, which the owner accepts: a file that's added or edited between the run's

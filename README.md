@@ -77,6 +77,11 @@ equally good breaks, each volume ends at the one that's nearest to an even share
 section is split between two sentences only if it's too long for a volume, counting any headings
 just above it.
 
+Two headings of one level with nothing but notes between them, such as "Kapitel 2" and "Ön", are kept
+together, even if that splits a section. The only worse break is between a heading and its own first
+sentence or subheading. If two such headings have to part, it's at the most important level that will
+do. Any number of better breaks is preferred to one worse break.
+
 ## Pauses
 If the log marks only the speech, `--keep-pauses` lets the narrator breathe. A sentence has a pause
 when the book's next sentence has its chosen take later in the same recording. The pause runs from

@@ -11,17 +11,22 @@ pub data Span { first: Size, end: Size }
 // The sentence at `position` and its notes don't fit in a volume, even by themselves.
 pub data TooLong { position: Size }
 
-type Break = after_heading | in_section | at_heading(Level)
+type Break =
+  | after_heading            // before the heading's own first sentence or subheading
+  | between_headings(Level)  // of one level, which may be a chapter's number and its name
+  | in_section
+  | at_heading(Level)
 
 // How many breaks of each kind a division has, with the worst kind first. Comparing two costs
 // therefore prefers any number of better breaks to a single worse one.
-type Cost = [Int; 8]
+type Cost = [Int; 14]
 
 fn Break.index_in_cost(self) -> Int {
   match self {
     :after_heading => 0
-    :in_section => 1
-    :at_heading(level) => 8 - level
+    :between_headings(level) => 7 - level
+    :in_section => 7
+    :at_heading(level) => 14 - level
   }
 }
 
@@ -30,6 +35,7 @@ fn break_between(before: Role, after: Role) -> Break? {
   match (before, after) {
     (_, :note) => none
     (:heading(outer), :heading(level)) if level > outer => :after_heading
+    (:heading(first), :heading(level)) if level == first => :between_headings(level)
     (_, :heading(level)) => :at_heading(level)
     (:heading(_), :body) => :after_heading
     (_, :body) => :in_section
@@ -75,12 +81,12 @@ fn least_costs(kinds: [Break?], times: [Int], limit: Int) -> List<Cost?> {
   }
 
   var costs = List<Cost?>.filled(times.size, none)
-  costs[kinds.size] = [0; 8]
+  costs[kinds.size] = [0; 14]
 
   // The places where a volume that starts at `first` could end, farthest first. One is dropped as
   // soon as a nearer one is as cheap, so the farthest is always the cheapest.
   var ends = Deque<(Size, Cost)>()
-  ends.push_back((kinds.size, [0; 8]))
+  ends.push_back((kinds.size, [0; 14]))
   for first in reverse 0..kinds.size {
     kind = kinds[first] else continue
     while ends.first() is some((end, _)) and times[end] - times[first] > limit {
