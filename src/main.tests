@@ -598,6 +598,21 @@ test "a chapter's number stays with its name, unless nothing else fits" with sce
   })
 }
 
+test "a line separator in the book doesn't hide the sentence after it" with scenarios {
+  (separator, name) = each(("\u{2028}", "U+2028"), ("\u{2029}", "U+2029"), ("\u{85}", "U+0085"))
+  with_example(() => {
+    write_file("book.txt", "title Prov\nh1 h Ett\ns a Hej.{separator}s b Två.\n")
+    write_file("recordings.csv", "recording,length_ms\nr.wav,90000\n")
+    write_file("log.csv", "{log_header}h,1,r.wav,0,1000,approved\na,1,r.wav,1000,2000,approved\n")
+    expect run_command("{inputs} --out out") == CommandResult {
+      exit_code: 2,
+      stderr: "book.txt:3: the line has {name}, an invisible line break\n",
+    }
+
+    expect output_paths().is_empty()
+  })
+}
+
 const daisy_book = """
   title Prov
   identifier C90001
