@@ -89,3 +89,32 @@ test "the date is a real day" {
   expect mistakes_in("title T\ndate {date}\ns a A.")
     == ["2: the date has to be a real day, as YYYY-MM-DD, not \"{date}\""]
 }
+
+// The characters that end a line in Unicode's rules for line breaking, apart from LF.
+const line_breaks = "\u{b}\u{c}\r\u{85}\u{2028}\u{2029}"
+
+test "whatever an editor may show as a line break is refused, anywhere in any line" {
+  lines: List<Text> = ["title T", "# Så.", "", "page 1", "h1 h Ö", "s a Å.", "note n N."]
+  line_at = each(0..7)
+  line = lines[line_at]
+  for line_break in line_breaks.chars {
+    for at in 0..=line.char_count() {
+      before = line.char_list()[..at].map(char => "{char}").join("")
+      var changed = copy lines
+      changed[line_at] = "{before}{line_break}{line[before.size..]}"
+
+      // It doesn't move the number of a later mistake.
+      found = mistakes_in("{changed.join("\r\n")}\r\npage")
+      expect found.map(mistake => "{mistake.cut(':').0}") == ["{line_at + 1}", "8"]
+    }
+  }
+}
+
+test "any other character but an ASCII control is part of the text" {
+  for code in 0x20..0x3000 {
+    char = Char.of(u32(code)) else panic("these are all characters")
+    if code == 0x7f or line_breaks.contains("{char}") { continue }
+    expect parse("title T\ns a A{char}s b B.").sentences.map(sentence => sentence.text)
+      == ["A{char}s b B."]
+  }
+}
