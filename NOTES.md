@@ -40,6 +40,8 @@
   and 10.
 - A mistake in an input stops the run before anything is written. The mistakes reported are those of
   the first bad file, in the order book, recordings, log.
+- U+2028, U+2029 and U+0085 don't end a line when lines are numbered. A line of the book that has
+  several of them is reported once.
 - Every row of the log has to name a sentence of the book and fit inside a listed recording, even if
   its take was rejected.
 - In the recordings and the log, a CR inside quotes counts as a line break, even with no LF after it.

@@ -27,6 +27,7 @@ table can't be printed, it may exit with 101, or with 141 for a closed pipe.
 ## The inputs
 All three are UTF-8. **The book** has one item on each line. The word after `h1` to `h6`, `s` or
 `note` is an id of your choice, which the log refers to. A line that starts with `#` is a comment.
+No line, even a comment, may have one of the invisible line breaks U+2028, U+2029 and U+0085.
 
     title Fyren på Måsskär
     author Karin Exempel

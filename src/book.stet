@@ -106,7 +106,20 @@ fn set_once(edit field: Text?, keyword: Str, value: Str, line: Int) {
   field = value
 }
 
+// An editor may show what follows one of these as a line of its own.
+const unicode_line_breaks: List<(Text, Text)> = [
+  ("\u{85}", "U+0085"),
+  ("\u{2028}", "U+2028"),
+  ("\u{2029}", "U+2029"),
+]
+
 fn Reader.add_line(edit self, text: Str, line: Int) {
+  for (line_break, name) in unicode_line_breaks {
+    if text.contains(line_break) {
+      fail problems.at(line, "the line has {name}, an invisible line break")
+    }
+  }
+
   if problems.has_control_character(text) {
     fail problems.at(line, "the line has a control character")
   }

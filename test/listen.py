@@ -78,7 +78,7 @@ def generate(rng, size, chance_of_draft, is_untidy=False):
 
 
 def odd_text(rng):
-    pieces = [*string.punctuation, "]]>", "&amp;", "<!--", " ", "\t", "ö", "\x85", "\ufffe", "\uffff", "😀"]
+    pieces = [*string.punctuation, "]]>", "&amp;", "<!--", " ", "\t", "ö", "\x86", "\ufffe", "\uffff", "😀"]
     return f"å{''.join(rng.choices(pieces, k=4))}z"
 
 
