@@ -677,6 +677,21 @@ test "a take that isn't played may be in any kind of recording" with scenarios {
   })
 }
 
+test "a recording's name with a backslash is refused, with or without --daisy" with scenarios {
+  name = each(`dag1\a.wav`, `..\x.wav`)
+  with_example(() => {
+    write_file("book.txt", daisy_book)
+    write_file("recordings.csv", "recording,length_ms\n{name},90000\n")
+    write_file("log.csv", "{log_header}a,1,{name},0,1000,approved\nb,1,{name},1000,2000,approved\n")
+    expect run_command("{inputs} --out out{each("", " --daisy")}") == CommandResult {
+      exit_code: 2,
+      stderr: "recordings.csv:2: a recording's name can't have a backslash, so write / instead\n",
+    }
+
+    expect output_paths().is_empty()
+  })
+}
+
 fn daisy_paths() -> List<Text> {
   output_paths().filter(path => path.contains("daisy")).sorted()
 }
