@@ -36,6 +36,31 @@ test "a name has to be a plain path inside the audio folder" {
     == ["2: expected the path of a file inside the audio folder, such as day1/a.wav"]
 }
 
+type Piece = word | dot | slash | backslash
+type Pieces = List<Piece> where it.size <= 7
+
+// Follows a path as Windows does, and returns how a URL names the place that it leads to.
+fn followed(path: Str) -> Text {
+  var steps = List<Str>()
+  for step in path.split_in(ascii_set(`/\`)) {
+    match step {
+      "" | "." => {}
+      ".." => { _ = steps.pop() }
+      else => steps.push(step)
+    }
+  }
+
+  steps.join("/")
+}
+
+test "a name is accepted just if a link by that name leads to the file that's meant" (
+  pieces: Pieces,
+) {
+  name = pieces.map(piece => ["ö", ".", "/", `\`][Int(piece)]).join("")
+  is_accepted = mistakes_in("recording,length_ms\n{name},1\n").is_empty()
+  expect is_accepted == (name != "" and followed(name) == name)
+}
+
 test "reports a missing column and broken CSV" {
   expect mistakes_in("recording,seconds\n") == ["no column is named length_ms"]
   expect mistakes_in("") == ["no column is named recording", "no column is named length_ms"]
