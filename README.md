@@ -46,6 +46,8 @@ next heading or sentence that isn't a note.
 
 **The recordings** and **the log** are CSV, with commas or semicolons, and may have other columns
 too. Times are whole milliseconds, and a status is `approved`, `pending` or `rejected`.
+A recording's name has `/` after each folder, even on Windows, and one with a backslash is refused.
+
 **A row has to be on one line.** A cell with a line break is refused in any column, and in the
 header, since a stray quote could hide a retake in it. So a remark of several lines is refused too.
 

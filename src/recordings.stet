@@ -27,6 +27,10 @@ pub fn parse(file: Str) -> Recordings {
   for row in sheet.rows(file, ["recording", "length_ms"]) {
     [name, length_cell] = row.cells else panic("a row has a cell for each column")
     {
+      if name.has('\\') {
+        fail row.problem("a recording's name can't have a backslash, so write / instead")
+      }
+
       if not is_plain_path(name) {
         fail row.problem("expected the path of a file inside the audio folder, such as day1/a.wav")
       }

@@ -29,7 +29,7 @@ class Sentence:
 
 
 def odd_name(rng):
-    pieces = [*string.punctuation.replace("/", " "), "%20", "ö"]
+    pieces = [*string.punctuation.replace("/", " ").replace("\\", ""), "%20", "ö"]
     return f"omtag/å{''.join(rng.choices(pieces, k=6))}.wav"
 
 
