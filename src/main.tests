@@ -956,6 +956,23 @@ test "a sentence and its note have to fit in a volume with their pauses" with sc
   })
 }
 
+test "a sentence that fits isn't blamed for a pause that doesn't" with scenarios {
+  with_example(() => {
+    write_file("book.txt", "title Prov\ns b Hej.\ns c Slut.\n")
+    write_file("recordings.csv", "recording,length_ms\nr.wav,90000\n")
+    write_file(
+      "log.csv",
+      "{log_header}b,1,r.wav,1500,3500,approved\nc,1,r.wav,4000,5000,approved\n",
+    )
+    expect run_command("{inputs} --out out --keep-pauses 1s --volume-length 2s") == CommandResult {
+      exit_code: 2,
+      stderr: "booknav: \"b\", with any notes and kept pauses, is longer than a volume of 2s\n",
+    }
+
+    expect output_paths().is_empty()
+  })
+}
+
 test "a take with a kept pause still has to be one that DAISY can play" with scenarios {
   with_example(() => {
     write_short_book(
