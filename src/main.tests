@@ -973,6 +973,40 @@ test "a sentence that fits isn't blamed for a pause that doesn't" with scenarios
   })
 }
 
+type FewMs = Int where 1 <= it <= 4
+
+test "a refusal for length names all that it counted, and that really is too long" (
+  sentence: FewMs,
+  note: FewMs,
+  pause: FewMs,
+  limit: FewMs,
+) with scenarios {
+  (option, longest_ms) = each(("0s", 0), ("500us", 0), ("2ms", 2), ("1s", 1000))
+  counted = if option == "0s" { "any notes" } else { "any notes and kept pauses" }
+  with_example(() => {
+    note_start = sentence + pause
+    write_file("book.txt", "title T\ns a A.\nnote n N.")
+    write_file(
+      "log.csv",
+      [
+        "{log_header}a,1,dag1.wav,0,{sentence},approved",
+        "n,1,dag1.wav,{note_start},{note_start + note},approved",
+      ].join("\n"),
+    )
+
+    run = run_command("{inputs} --out out --keep-pauses {option} --volume-length {2 * limit}ms")
+    kept = if pause <= longest_ms { pause } else { 0 }
+    if sentence + kept + note > 2 * limit {
+      expect run == CommandResult {
+        exit_code: 2,
+        stderr: "booknav: \"a\", with {counted}, is longer than a volume of {2 * limit}ms\n",
+      }
+    } else {
+      expect run.exit_code == 0
+    }
+  })
+}
+
 test "a take with a kept pause still has to be one that DAISY can play" with scenarios {
   with_example(() => {
     write_short_book(
