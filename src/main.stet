@@ -154,9 +154,10 @@ fn load(options: Options) -> (Edition, List<to_record.Item>, Daisy?) {
     options.volume_length.ms(),
   ) catch volumes.TooLong(long) {
     id = text.sentences[long.position].id
+    counted = if options.keep_pauses > 0s { "any notes and kept pauses" } else { "any notes" }
     fail BadInput {
       lines: [
-        "booknav: \"{id}\", with any notes, is longer than a volume of {options.volume_length}",
+        "booknav: \"{id}\", with {counted}, is longer than a volume of {options.volume_length}",
       ],
     }
   }

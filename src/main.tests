@@ -951,7 +951,7 @@ test "a sentence and its note have to fit in a volume with their pauses" with sc
     expect run_command("{command} 4300ms").exit_code == 0
     expect run_command("{command} 4299ms") == CommandResult {
       exit_code: 2,
-      stderr: "booknav: \"b\", with any notes, is longer than a volume of 4.299s\n",
+      stderr: "booknav: \"b\", with any notes and kept pauses, is longer than a volume of 4.299s\n",
     }
   })
 }
