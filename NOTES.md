@@ -1,10 +1,11 @@
 # Notes
 
 ## Open questions
-1. **Should any of a pause be kept if the log has a take in it?** The ticket keeps every short pause,
-   but one may hold a rejected, pending or replaced take, or another sentence's. Playing that would
-   break rule 1 or 2. So a pause that shares even a millisecond with any take in the log is cut out
-   whole, as a long one is. The silence up to that take could be kept instead.
+1. **Should U+2028, U+2029 and U+0085 be refused in the recordings and the log too?** They're
+   refused only in the book. In a cell they're plain text, so text that follows one inside quotes is
+   part of that cell, even if an editor shows it as a row.
+2. **Should a recording's name with a drive letter be refused?** `C:\a.wav` is refused for its
+   backslash, but `C:/a.wav` is taken for a file in a folder named `C:` inside the audio folder.
 
 ## Rules that must always hold
 1. With notes on, I hear every recorded sentence exactly once, in the book's order, and nothing else
@@ -55,10 +56,11 @@
 - Several pages may land on one sentence, as blank pages do, and a page's number may be any text and
   may repeat. A page with no heading or sentence after it is refused.
 - Both versions break into volumes at the same places.
-- A volume ends with a heading whose text is in the next one only if there's no other way to divide
-  the book.
+- A volume ends between a heading and its own first sentence or subheading only if there's no other
+  way to divide the book. A break between a heading and a more important one is as good as any other
+  before a heading of that level.
 - A sentence that, with its notes and any kept pauses, is longer than a volume is refused. A pause is
-  never cut to make it fit.
+  never cut to make it fit. The message names pauses whenever `--keep-pauses` is above 0.
 - In a draft, unrecorded sentences take no time, so the volumes may move once they're recorded. A
   recorded note plays even if its sentence is missing.
 - The command takes a file for its own only if it has the checksum that the folder's booknav.sha256

@@ -80,10 +80,10 @@ equally good breaks, each volume ends at the one that's nearest to an even share
 section is split between two sentences only if it's too long for a volume, counting any headings
 just above it.
 
-Two headings of one level with nothing but notes between them, such as "Kapitel 2" and "Ön", are kept
-together, even if that splits a section. The only worse break is between a heading and its own first
-sentence or subheading. If two such headings have to part, it's at the most important level that will
-do. Any number of better breaks is preferred to one worse break.
+Two headings of one level with nothing but notes between them, such as "Kapitel 2" and "Ön", are
+kept together, even if that splits a section. The only break that's worse than parting them is one
+between a heading and its own first sentence or subheading. If such a pair has to part, it's at the
+most important level that will do. Any number of better breaks is preferred to one worse break.
 
 ## Pauses
 If the log marks only the speech, `--keep-pauses` lets the narrator breathe. A sentence has a pause
@@ -125,8 +125,8 @@ and otherwise special. A sentence's note lines make one note, whose link goes to
 These are proved of every run that saves a book. They cover what the command works out from the
 sentences, rows and options that it has read. Apart from the first point, reading those is only
 tested, as is writing the M3U, CSV and XML text.
-- No quote hides a row. Below the header, each line of the recordings and the log is read as a whole
-  row by itself, and is left out only if all its cells are blank.
+- No quote hides a row of the log. Each line below the header is read as a whole row by itself, and
+  is left out only if all its cells are blank. A line ends with LF or CR LF.
 - No two sentences have the same id. Each row of the log becomes a take of the sentence that it
   names, inside its recording, and no two takes of a sentence have the same number.
 - Each sentence gets its approved take with the highest number, or none if no take is approved.
