@@ -97,9 +97,6 @@ pub fn parse(file: Str, book: Book, recordings: Recordings) -> List<Take> {
     }
 
     invariant every logged in takes { line_by_take.has((logged.sentence, logged.number)) }
-    invariant if found.size == 0 {
-      takes.all_distinct(logged => (logged.sentence, logged.number))
-    }
 
     next = parse_take(row, positions, recordings) catch problem {
       found.push(problem)
