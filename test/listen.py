@@ -5,6 +5,7 @@ Each recording is a row of made-up milliseconds, so what a playlist plays can be
 the narrator read. Nothing here comes from the program's code.
 """
 import csv
+import gc
 import json
 import os
 import random
@@ -224,6 +225,9 @@ def check(book, limit, catalog=None, longest_pause=None):
             assert play(full) == play(read_playlist(f"volume-{number:02}.full.m3u8"))
             assert play(no_notes) == play(read_playlist(f"volume-{number:02}.no-notes.m3u8"))
 
+
+# The checks make millions of objects, and searching those for cycles only takes time.
+gc.disable()
 
 for seed in range(100):
     print("seed", seed)
