@@ -1,11 +1,7 @@
 # Notes
 
 ## Open questions
-1. **Should U+2028, U+2029 and U+0085 be refused in the recordings and the log too?** They're
-   refused only in the book. In a cell they're plain text, so text that follows one inside quotes is
-   part of that cell, even if an editor shows it as a row.
-2. **Should a recording's name with a drive letter be refused?** `C:\a.wav` is refused for its
-   backslash, but `C:/a.wav` is taken for a file in a folder named `C:` inside the audio folder.
+There are none. The limits that the owner accepts are under "Known limits" in README.md.
 
 ## Rules that must always hold
 1. With notes on, I hear every recorded sentence exactly once, in the book's order, and nothing else
@@ -28,11 +24,6 @@
     as bad or worse.
 
 ## Other rules
-- Known limit of rule 7, which the owner accepts: a file that's added or edited between the run's
-  last check of the output folder and the swap is lost.
-- Known limit of rule 1, which the owner accepts: two names for one file, such as `a.wav` and
-  `A.wav` on some disks, count as two recordings, so an overlap between them goes unnoticed. So does
-  a take under one name in a pause under the other.
 - The latest take is the one with the highest number, wherever it is in the log. Two rows with the
   same sentence and take number are refused.
 - Clips with a pause between them adjoin only if it's kept. No other audio that the log doesn't cover

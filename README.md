@@ -121,6 +121,21 @@ itself, since the next run refuses a folder that holds anything edited or added.
 A page is normal if it's digits with no leading 0, a front page if it has only the letters ivxlcdm,
 and otherwise special. A sentence's note lines make one note, whose link goes to that sentence.
 
+## Known limits
+- An approved take may cover a rejected one, as after a mistyped end. The rejected one is then heard.
+- Two names for one file, such as `a.wav` and `A.wav` on some disks, count as two recordings. An
+  overlap between them goes unnoticed, and so does a take under one name in a pause under the other.
+- A recording named `C:/a.wav` is a file in a folder named `C:`, and not on that drive.
+- The invisible line breaks U+2028, U+2029 and U+0085 are plain text in a CSV cell. Inside quotes,
+  what follows one is part of that cell, even if an editor shows it as a row.
+- A note line just after a `page` line is listed to record under the page before.
+- A long here-string that's given as /dev/fd/N exits with 3. A pipe or /dev/stdin works.
+- **Don't add or edit a file in the output folder during a run.** A change that comes after the run's
+  last check, and before it replaces the folder, is lost.
+- The output folder can't be another user's, may be refused if it's another group's, and may lose its
+  group permissions.
+- After a disk error at the very end, a run can exit with 3 although the folder is all new.
+
 ## What's proved, and what's tested
 These are proved of every run that saves a book. They cover what the command works out from the
 sentences, rows and options that it has read. Apart from the first point, reading those is only
@@ -163,8 +178,6 @@ These are proved of DAISY, before it's written out as XML.
 It's also proved that a run changes files only by replacing the output folder. It does that only if
 the folder was missing, or each file in it and in its DAISY folders had the checksum that an earlier
 run recorded for it. Computing the checksums, and writing and reading that record, is only tested.
-**Don't add or edit a file in the output folder during a run.** A change that comes after the run
-has checked for it, and before the folder is replaced, is lost (a known limit in NOTES.md).
 
 The rest is only tested:
 - Reading the options and the book's lines, which includes finding the sentence that each page

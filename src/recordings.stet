@@ -16,7 +16,7 @@ pub type Recordings { lengths: Map<Text, Int> }
 pub fn Recordings.length_of(self, name: Str) -> Int? { @lengths.get(name) }
 
 // The check for overlapping takes goes by names, so "./a.wav" can't be another name for "a.wav".
-// Links and disks that ignore case can still give a file two (a known limit in NOTES.md).
+// Links and disks that ignore case can still give a file two (a known limit in README.md).
 fn is_plain_path(name: Str) -> Bool {
   not problems.has_control_character(name)
     and name.split('/').all(part => part is not "" | "." | "..")
