@@ -199,7 +199,7 @@ pub spec fn are_numbered(volumes: [Volume]) -> Bool {
   }
 }
 
-// Whether it keeps rules 8 and 9 in NOTES.md. The last part says that the entries are the book's
+// Whether it keeps rules 5 and 8 in NOTES.md. The last part says that the entries are the book's
 // headings, pages and notes, in order, and that each leads to its own sentence's par.
 pub spec fn is_daisy_of(arranged: Daisy, assembled: Edition) -> Bool {
   arranged.volumes.size == assembled.volumes.size
