@@ -1,11 +1,10 @@
 // These tests run the real main on a simulated machine.
-import json
 import sim
 import server/scenarios {
   CommandResult, check_all_or_nothing, check_concurrent, main_host, read_file, read_file_bytes,
   remove_file, run_command, write_file,
 }
-import ./checksums
+import ./command/machine { clips_in, json_at, log_header, output_paths }
 import ./helpers { not_one_line }
 
 const example_book: [u8] = embed "../example/book.txt"
@@ -15,7 +14,6 @@ const example_ncc: [u8] = embed "golden/ncc.html"
 const example_smil: [u8] = embed "golden/0003.smil"
 const example_text: [u8] = embed "golden/text.html"
 const inputs = "book.txt recordings.csv log.csv"
-const log_header = "sentence,take,recording,start_ms,end_ms,status\n"
 
 fn with_example(scene: fn()) {
   files: [(Str, [u8])] = [
@@ -26,14 +24,6 @@ fn with_example(scene: fn()) {
   ]
 
   scenarios.run(main, autostart: false, files: files, scene)
-}
-
-// Returns a playlist's clips, each as "START STOP PATH".
-fn clips_in(path: Str) -> List<Text> {
-  lines = (read_file(path) else panic("no playlist")).lines().map(line => "{line}")
-  lines[2..].chunks(4).map(entry => {
-    "{entry[1].trim_prefix("#EXTVLCOPT:start-time=")} {entry[2].trim_prefix("#EXTVLCOPT:stop-time=")} {entry[3]}"
-  })
 }
 
 test "writes each volume's playlists" with scenarios {
@@ -49,11 +39,6 @@ test "writes each volume's playlists" with scenarios {
       "26.000 32.600 ../audio/dag1.wav",
     ]
   })
-}
-
-fn json_at(path: Str, member: Str) -> Text {
-  file = json.parse(read_file(path) else panic("no such file"))
-  json.encode(file.at(member).decode<json.Tree>())
 }
 
 test "page 6 starts earlier with notes off, at the same place in the recording" with scenarios {
@@ -149,15 +134,6 @@ test "a volume holds ten hours unless it's given another length" with scenarios 
   })
 }
 
-test "a second run leaves none of the first one's volumes" with scenarios {
-  with_example(() => {
-    expect run_command("{inputs} --out out --volume-length 20s").exit_code == 0
-    expect run_command("{inputs} --out out").exit_code == 0
-    expect clips_in("out/volume-01.full.m3u8").size == 5
-    expect read_file("out/volume-02.full.m3u8") is none
-  })
-}
-
 test "bad input names its file and line, and leaves the old output" with scenarios {
   with_example(() => {
     expect run_command("{inputs} --out out").exit_code == 0
@@ -217,264 +193,6 @@ test "refuses bad options" with scenarios {
     ] {
       expect run_command("{inputs} {options}").exit_code == 2
     }
-  })
-}
-
-test "never replaces a folder that holds audio or an input" with scenarios {
-  with_example(() => {
-    expect run_command("{inputs} --out audio") == CommandResult {
-      exit_code: 3,
-      stderr: "booknav: can't save audio: it holds dag1.wav, which may be yours or have your changes\n",
-    }
-
-    expect read_file("audio/dag1.wav") == "sound"
-
-    expect run_command("{inputs} --out out").exit_code == 0
-    write_file("out/volume-01.full.m3u8", example_log)
-    expect run_command("book.txt recordings.csv out/volume-01.full.m3u8 --out out")
-      == CommandResult {
-        exit_code: 3,
-        stderr: "booknav: can't save out: it holds the input out/volume-01.full.m3u8\n",
-      }
-  })
-}
-
-test "never replaces a folder that holds the book or the recordings' lengths" with scenarios {
-  with_example(() => {
-    name = each("book.txt", "recordings.csv")
-    write_file("out/{name}", read_file(name) else panic("no such input"))
-    expect run_command(inputs.replace(name, "out/{name}") + " --out out") == CommandResult {
-      exit_code: 3,
-      stderr: "booknav: can't save out: it holds the input out/{name}\n",
-    }
-  })
-}
-
-test "what can't be read isn't taken to be missing" with scenarios {
-  with_example(() => {
-    expect run_command("{inputs} --out out").exit_code == 0
-    write_file("out/to-record.csv", "mine")
-    path = each("out", "out/booknav.sha256", "out/contents.json", "out/to-record.csv")
-    main_host().edit_disk(disk => { disk.denied = [path] })
-    run = run_command("{inputs} --out out")
-    main_host().edit_disk(disk => { disk.denied = [] })
-    expect run == CommandResult {
-      exit_code: 3,
-      stderr: "booknav: can't save out: \"{path}\": access is denied\n",
-    }
-
-    expect read_file("out/to-record.csv") == "mine"
-  })
-}
-
-test "a file of mine is kept, even if it has the name of one that booknav writes" with scenarios {
-  with_example(() => {
-    name = each(
-      "booknav.sha256",
-      "contents.json",
-      "to-record.csv",
-      "volume-01.full.m3u8",
-      "volume-01.no-notes.json",
-    )
-    has_earlier_run = each(false, true)
-    if has_earlier_run { expect run_command("{inputs} --out out").exit_code == 0 }
-
-    write_file("out/{name}", `{"mine":1}`)
-    expect run_command("{inputs} --out out") == CommandResult {
-      exit_code: 3,
-      stderr: "booknav: can't save out: it holds {name}, which may be yours or have your changes\n",
-    }
-
-    expect read_file("out/{name}") == `{"mine":1}`
-  })
-}
-
-test "a copy, a folder or a playlist of mine among an earlier run's files is kept" with scenarios {
-  with_example(() => {
-    expect run_command("{inputs} --out out").exit_code == 0
-    points = read_file("out/volume-01.full.json") else panic("no navigation")
-    remove_file("out/volume-01.full.json")
-    mine: List<(Text, Text)> = [
-      ("volume-00.full.json", points),
-      ("volume-02.full.json", points),
-      ("volume-01.full.json/kept.json", points),
-      ("volume-01.full.json", ""),
-      ("volume-01.full.m3u8", "#EXTM3U\n#PLAYLIST:Mina favoriter ur Fyren på Måsskär\n"),
-      (".hidden", "mine"),
-    ]
-
-    (path, contents) = mine[each(0..6)]
-    write_file("out/{path}", contents)
-    expect run_command("{inputs} --out out") == CommandResult {
-      exit_code: 3,
-      stderr: "booknav: can't save out: it holds {path.cut('/').0}, which may be yours or have your changes\n",
-    }
-
-    expect read_file("out/{path}") == contents
-  })
-}
-
-test "the narrator's remark in the list to record is kept" with scenarios {
-  with_example(() => {
-    write_file("log.csv", log_header)
-    expect run_command("{inputs} --out out").exit_code == 1
-    list = read_file("out/to-record.csv") else panic("no list")
-    remarked = list.replace("gryningen.", "gryningen.;Betona ö i Dalarö")
-    write_file("out/to-record.csv", remarked)
-    run = run_command("{inputs} --out out")
-    expect read_file("out/to-record.csv") == remarked
-    expect run.exit_code == 3
-
-    // Once the list is moved out of the way, the folder can be replaced.
-    remove_file("out/to-record.csv")
-    expect run_command("{inputs} --out out").exit_code == 1
-  })
-}
-
-// Leaves the output of an earlier run that wrote a DAISY folder.
-fn write_earlier_daisy() {
-  earlier = [output.File { name: "daisy-01/ncc.html", contents: "<html/>" }]
-  write_file("out/daisy-01/ncc.html", "<html/>")
-  write_file("out/booknav.sha256", checksums.record(earlier))
-}
-
-test "an earlier run's DAISY folder is replaced, even if I've emptied it" with scenarios {
-  with_example(() => {
-    write_earlier_daisy()
-    if each(false, true) { remove_file("out/daisy-01/ncc.html") }
-    expect run_command("{inputs} --out out").exit_code == 0
-    expect output_paths().all(path => not path.contains("daisy"))
-  })
-}
-
-test "a file of mine in a DAISY folder is kept, and named" with scenarios {
-  with_example(() => {
-    write_earlier_daisy()
-    path = each(
-      "daisy-01/dag1.wav",
-      "daisy-01/ncc.html",
-      "daisy-01/.hidden",
-      "daisy-01/contents.json",
-      "daisy-01/omtag/maj/a.wav",
-      "daisy-02/ncc.html",
-    )
-    write_file("out/{path}", "mine")
-    expect run_command("{inputs} --out out") == CommandResult {
-      exit_code: 3,
-      stderr: "booknav: can't save out: it holds {path}, which may be yours or have your changes\n",
-    }
-
-    expect read_file("out/{path}") == "mine"
-  })
-}
-
-test "a DAISY folder that can't be read isn't taken to be empty" with scenarios {
-  with_example(() => {
-    write_earlier_daisy()
-    write_file("out/daisy-01/ncc.html", "mine")
-    path = each("out/daisy-01", "out/daisy-01/ncc.html")
-    main_host().edit_disk(disk => { disk.denied = [path] })
-    run = run_command("{inputs} --out out")
-    main_host().edit_disk(disk => { disk.denied = [] })
-    expect run == CommandResult {
-      exit_code: 3,
-      stderr: "booknav: can't save out: \"{path}\": access is denied\n",
-    }
-
-    expect read_file("out/daisy-01/ncc.html") == "mine"
-  })
-}
-
-type Edit = insert | overwrite | cut_off
-
-fn output_paths() -> List<Text> {
-  main_host().edit_disk(disk => disk.files.keys().filter(path => path.starts_with("out/")))
-}
-
-test "any change of mine to any output file is kept" (which: u8, change: Edit, from_end: u16)
-    with scenarios {
-  with_example(() => {
-    expect run_command("{inputs} --out out --volume-length 20s{each("", " --daisy")}").exit_code
-      == 0
-    paths = output_paths()
-    path = paths[Int(which) % paths.size]
-    var mine = read_file_bytes(path) else panic("it was just listed")
-    at = mine.size - 1 - Int(from_end) % mine.size
-    match change {
-      :insert => mine.insert(at + 1, '\n')
-      :overwrite => mine[at] ^= 1
-      :cut_off => mine.truncate(at)
-    }
-
-    write_file(path, mine)
-    expect run_command("{inputs} --out out").exit_code == 3
-    expect read_file_bytes(path) == mine
-  })
-}
-
-// Whether a run has begun the last file of a one-volume book, beside the folder that it replaces.
-fn has_begun_last_file() -> Bool {
-  main_host().edit_disk(disk => disk.files.any((path, _) => {
-    path.contains(".partial-tree") and path.ends_with("volume-01.no-notes.json")
-  }))
-}
-
-test "a file that I add while the new files are being written is kept" with scenarios {
-  with_example(() => {
-    (earlier_option, mine) = each(("", "out/mine.txt"), (" --daisy", "out/daisy-01/mine.txt"))
-    expect run_command("{inputs} --out out{earlier_option}").exit_code == 0
-    var operation = 1
-    loop {
-      (run, was_at_last_file) = sim.pause_at_file_operation(
-        operation,
-        1m,
-        () => run_command("{inputs} --out out"),
-        _ => {
-          write_file(mine, "mine")
-          has_begun_last_file()
-        },
-      )
-
-      expect run.exit_code == 3 and read_file(mine) == "mine"
-      if was_at_last_file == true { break }
-      remove_file(mine)
-      operation += 1
-    }
-  })
-}
-
-test "whatever fails, the output is all old or all new" with scenarios {
-  with_example(() => {
-    expect run_command("{inputs} --out out --volume-length 20s").exit_code == 0
-    check_all_or_nothing("{inputs} --out out")
-  })
-}
-
-test "whatever fails, the DAISY folders are all old or all new" with scenarios {
-  with_example(() => {
-    expect run_command("{inputs} --out out --daisy --volume-length 20s").exit_code == 0
-    check_all_or_nothing("{inputs} --out out --daisy")
-  })
-}
-
-test "two runs at once don't mix their DAISY folders" with scenarios {
-  with_example(() => {
-    command = "{inputs} --out out --daisy"
-    expect run_command("{command} --volume-length 15s").exit_code == 0
-    check_concurrent("{command} --volume-length 20s", command, busy: ["it's busy"])
-  })
-}
-
-test "two runs at once act as if one ran after the other" with scenarios {
-  with_example(() => {
-    has_earlier_run = each(false, true)
-    if has_earlier_run {
-      expect run_command("{inputs} --out out --volume-length 15s").exit_code == 0
-    }
-
-    check_concurrent("{inputs} --out out --volume-length 20s", "{inputs} --out out", busy: [
-      "it's busy",
-    ])
   })
 }
 
