@@ -4,8 +4,6 @@ import json
 import server/scenarios { CommandResult, main_host, read_file, run_command }
 import ../main
 
-pub const log_header = "sentence,take,recording,start_ms,end_ms,status\n"
-
 // What book.txt, recordings.csv and log.csv hold.
 pub data InputFiles {
   book: Text,
@@ -58,6 +56,26 @@ pub fn clips_in(path: Str) -> List<Text> {
 pub fn json_at(path: Str, member: Str) -> Text {
   file = json.parse(read_file(path) else panic("no such file"))
   json.encode(file.at(member).decode<json.Tree>())
+}
+
+// What a run prints: the table's header, and then these lines.
+fn printed(lines: [Str]) -> Text {
+  "volume         full     no notes  starts at\n{lines.join("\n")}\n"
+}
+
+pub fn complete(lines: [Str]) -> CommandResult { CommandResult { stdout: printed(lines) } }
+
+// How a run ends if one sentence is left to record.
+pub fn draft(lines: [Str]) -> CommandResult {
+  CommandResult {
+    exit_code: 1,
+    stdout: printed(lines),
+    stderr: "booknav: this is a draft, with 1 sentence still to record (see to-record.csv)\n",
+  }
+}
+
+pub fn refused(mistakes: Str) -> CommandResult {
+  CommandResult { exit_code: 2, stderr: "{mistakes}\n" }
 }
 
 pub fn not_saved(reason: Str, folder: Str = "out") -> CommandResult {

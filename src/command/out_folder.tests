@@ -6,10 +6,11 @@ import server/scenarios {
   run_command, write_file,
 }
 import ../checksums
+import ../helpers { log_header }
 import ../output
 import ./machine {
-  booknav, clips_in, command, example, folder_refused, input_names, InputFiles, log_header,
-  not_saved, output_paths, with_inputs,
+  booknav, clips_in, command, example, folder_refused, input_names, InputFiles, not_saved,
+  output_paths, with_inputs,
 }
 
 with scenarios
