@@ -1,17 +1,15 @@
 import ./book
-import ./recordings { Clip }
+import ./helpers { adjoining_readings }
 
 const sample =
   "title T\npage 1\nh1 a A\ns b B.\nnote m M.\npage 2\npage 3\nnote n N.\nh2 c C\nnote o O."
 
 // Each sentence takes 10 ms, and they were read in order, but for those in `unrecorded`.
 fn navigate(version: Version, unrecorded: [Text] = []) -> Navigation {
-  text = book.parse(sample)
-  readings = List.filled_by(text.sentences.size, at => {
-    clip = Clip { recording: "r", start: 100 + at * 10, end: 110 + at * 10 }
-    sentence = text.sentences[at]
-    Reading { sentence, clip: if unrecorded.has(sentence.id) { none } else { clip } }
-  })
+  var readings = adjoining_readings(book.parse(sample), each_ms: 10, from_ms: 100)
+  for edit reading in readings {
+    if unrecorded.has(reading.sentence.id) { reading.clip = none }
+  }
 
   build(readings, playlist.build(readings, version), version)
 }

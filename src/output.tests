@@ -1,17 +1,11 @@
 import ./book
 import ./checksums
-import ./recordings { Clip }
-import ./selection { Reading }
+import ./helpers { adjoining_readings }
 
 // Returns the files of a book that has one sentence in each volume.
 fn files_of(title: Str, volume_count: Size) -> List<File> {
-  text = book.parse("title {title}\n" + List.filled_by(volume_count, at => "s {at} A.").join("\n"))
-  readings = List.filled_by(volume_count, at => Reading {
-    sentence: text.sentences[at],
-    clip: Clip { recording: "r", start: at, end: at + 1 },
-  })
-
-  files(edition.assemble(text, readings, 1), [], "..")
+  book = book.parse("title {title}\n" + List.filled_by(volume_count, at => "s {at} A.").join("\n"))
+  files(edition.assemble(book, adjoining_readings(book, each_ms: 1), 1), [], "..")
 }
 
 test "the next run knows all of a run's files, and no others" {

@@ -1,17 +1,9 @@
-import ./book
-import ./recordings
-import ./timing_log
+import ./helpers { parse_inputs }
 
 // Returns what each of the sentences a, b and c plays.
 fn played(rows: Str, max_ms: Int) -> List<Text> {
-  text = book.parse("title T\ns a A.\ns b B.\ns c C.")
-  takes = timing_log.parse(
-    "sentence,take,recording,start_ms,end_ms,status\n{rows}",
-    text,
-    recordings.parse("recording,length_ms\nq,1000\nr,1000\ns,1000"),
-  )
-
-  keep_short(selection.select(text, takes), takes, max_ms).map(reading => {
+  (book, takes) = parse_inputs(rows)
+  keep_short(selection.select(book, takes), takes, max_ms).map(reading => {
     if reading.clip is some(clip) { "{clip.start}-{clip.end}" } else { "nothing" }
   })
 }

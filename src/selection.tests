@@ -1,18 +1,9 @@
-import ./book
-import ./helpers { mistakes }
-import ./recordings
-import ./timing_log
+import ./helpers { mistakes, parse_inputs }
 
 // Returns what each of the sentences a, b and c plays.
 fn played(rows: Str) -> List<Text> {
-  text = book.parse("title T\ns a A.\ns b B.\ns c C.")
-  takes = timing_log.parse(
-    "sentence,take,recording,start_ms,end_ms,status\n{rows}",
-    text,
-    recordings.parse("recording,length_ms\nq,1000\nr,1000"),
-  )
-
-  select(text, takes).map(reading => {
+  (book, takes) = parse_inputs(rows)
+  select(book, takes).map(reading => {
     if reading.clip is some(clip) { "{clip.recording} {clip.start}" } else { "nothing" }
   })
 }

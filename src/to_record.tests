@@ -1,21 +1,13 @@
-import ./book
-import ./recordings
+import ./helpers { parse_inputs }
 import ./selection
-import ./timing_log
 
 fn sheet_for(book_file: Str, rows: Str) -> List<Text> {
-  text = book.parse(book_file)
-  takes = timing_log.parse(
-    "sentence,take,recording,start_ms,end_ms,status\n{rows}",
-    text,
-    recordings.parse("recording,length_ms\nr,100"),
-  )
-
-  sheet(list(selection.select(text, takes), takes)).lines().map(line => "{line}")
+  (book, takes) = parse_inputs(rows, book_file)
+  sheet(list(selection.select(book, takes), takes)).lines().map(line => "{line}")
 }
 
 test "lists what has no approved take, with where it is and why" {
-  text = "title T\ns a A.\npage iv\npage v\nh1 b Ön\ns c C.\npage vi\nnote d D.\ns e E."
+  book_file = "title T\ns a A.\npage iv\npage v\nh1 b Ön\ns c C.\npage vi\nnote d D.\ns e E."
   rows = """
     b,1,r,0,1,rejected
     c,1,r,1,2,approved
@@ -24,7 +16,7 @@ test "lists what has no approved take, with where it is and why" {
     d,2,r,4,5,rejected
     """
 
-  expect sheet_for(text, rows) == [
+  expect sheet_for(book_file, rows) == [
     "sentence;kind;reason;page;heading;text",
     "a;sentence;not recorded;;;A.",
     "b;heading;rejected;v;Ön;Ön",

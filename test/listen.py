@@ -39,16 +39,14 @@ def generate(rng, size, chance_of_draft, is_untidy=False):
 
     An untidy log has more pauses, sentences read out of order, and unplayed takes that overlap others.
     """
-    book, lines, page = [], ["title Prov"], 0
+    book, page = [], 0
     for number in range(size):
         kind = rng.choice(["h1", "h2", "h3"] + ["s"] * 8 + ["note"] * (3 if book else 0))
         pages = []
         while kind != "note" and rng.random() < 0.2:
             page += 1
             pages.append(str(page))
-            lines.append(f"page {page}")
         book.append(Sentence(f"m{number}", kind, f'Här är "{number}"; <&> \\ slut.', pages))
-        lines.append(f"{kind} {book[-1].id} {book[-1].text}")
 
     lengths, log = {"dag 1.wav": 0, odd_name(rng): 0}, []
     order, gaps = range(size), [0, 0, 0, 1, 700]
@@ -71,8 +69,7 @@ def generate(rng, size, chance_of_draft, is_untidy=False):
             log.append([sentence.id, 1, recording, max(0, end - rng.randint(1, 40)), end, status])
     rng.shuffle(log)
 
-    with open("book.txt", "w", encoding="utf-8") as file:
-        file.write("\n".join(lines))
+    write_book({"title": "Prov"}, book)
     write_csv("recordings.csv", "recording,length_ms", lengths.items())
     write_csv("log.csv", "sentence,take,recording,start_ms,end_ms,status", log)
     return book
@@ -87,7 +84,7 @@ def fit_for_daisy(rng, book):
     """Rewrites the book with headings that DAISY allows and odder text, and returns its catalog."""
     keys = ["title", "identifier", "language", "publisher"] + rng.choice([[], ["author"]])
     catalog = {key: odd_text(rng) for key in keys} | {"date": "2024-02-29"}
-    lines, level = [f"{key} {value}" for key, value in catalog.items()], 0
+    level = 0
     for sentence in book:
         if sentence.kind[0] == "h" or level == 0:
             level = min(rng.choice([level + 1, rng.randint(1, level + 1)]), 6)
@@ -98,12 +95,18 @@ def fit_for_daisy(rng, book):
             rng.choice([page, page, page + "0" * 20, f"0{page}", "0", "xiv", "MC", odd_text(rng)])
             for page in sentence.pages
         ]
+
+    write_book(catalog, book)
+    return catalog
+
+
+def write_book(catalog, book):
+    lines = [f"{key} {value}" for key, value in catalog.items()]
+    for sentence in book:
         lines += [f"page {page}" for page in sentence.pages]
         lines.append(f"{sentence.kind} {sentence.id} {sentence.text}")
-
     with open("book.txt", "w", encoding="utf-8") as file:
         file.write("\n".join(lines))
-    return catalog
 
 
 def write_csv(path, header, rows):
