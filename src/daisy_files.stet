@@ -4,9 +4,7 @@
 import codec
 import ./daisy { Daisy, Link, Par, Smil, Totals, Volume }
 import ./output { File }
-import ./summary
-
-type Seconds = Decimal(3)
+import ./time_format { Seconds, clock_time }
 
 const format_name = "Daisy 2.02"
 const text_file = "text.html"
@@ -25,7 +23,7 @@ fn escaped(text: Str) -> Text {
     .replace("\u{ffff}", "\u{fffd}")
 }
 
-fn meta_time(ms: Int) -> Text { summary.clock_time(ms).pad_start("hh:mm:ss.mmm".size, '0') }
+fn meta_time(ms: Int) -> Text { clock_time(ms).pad_start("hh:mm:ss.mmm".size, '0') }
 
 fn meta(name: Str, content: Str) -> Text {
   "<meta name=\"{name}\" content=\"{escaped(content)}\"/>"

@@ -1,8 +1,7 @@
 // Writes a playlist as M3U, with VLC's options for the part of each recording to play.
 
 import ./playlist { Playlist }
-
-type Seconds = Decimal(3)
+import ./time_format { Seconds }
 
 // VLC reads an entry as a URL, in which these three aren't part of a name. It takes spaces and
 // letters such as å as they are.

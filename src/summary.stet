@@ -4,11 +4,7 @@ import unicode
 import ./book { Sentence }
 import ./daisy
 import ./edition { Edition }
-
-pub fn clock_time(ms: Int) -> Text {
-  seconds = ms / 1000
-  "{seconds / 3600}:{(seconds / 60 % 60).zero_pad(2)}:{(seconds % 60).zero_pad(2)}.{(ms % 1000).zero_pad(3)}"
-}
+import ./time_format { clock_time }
 
 fn opening(first: Sentence) -> Text {
   if first.role is :heading(_) { first.text } else { "sentence {first.id} (not a heading)" }
