@@ -1,5 +1,6 @@
-// Mistakes in an input file. A reader reports all that it finds, so that one run shows a producer
-// everything there is to mend in that file.
+// Mistakes in an input file. A reader goes on past a bad line or value, so that one run shows a
+// producer many things to mend. That may not be all of them: a sheet stops at its first broken row,
+// and the checks of a whole file wait until each of its lines is right.
 
 // `line` is none if the mistake is in the file as a whole.
 pub data Problem { line: Int?, message: Text }

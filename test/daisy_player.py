@@ -1,4 +1,7 @@
-"""Follows the DAISY folders as a player would, for listen.py. It's written from the ticket alone."""
+"""Follows the DAISY folders as a player would, for listen.py.
+
+Nothing here comes from the program's code, so one slip can't change both.
+"""
 import os
 import re
 from urllib.parse import unquote, urljoin, urlsplit
