@@ -20,16 +20,16 @@ pub data Contents {
 
 pub Contents is Json
 
-pub spec fn lists_volumes(contents: Contents, book: Edition) -> Bool {
-  contents.volumes.size == book.volumes.size and every index, entry in contents.volumes {
+pub spec fn lists_volumes(contents: Contents, edition: Edition) -> Bool {
+  contents.volumes.size == edition.volumes.size and every index, entry in contents.volumes {
     entry.number == index + 1
-      and entry.full_ms == book.volumes[index].full.length
-      and entry.no_notes_ms == book.volumes[index].no_notes.length
+      and entry.full_ms == edition.volumes[index].full.length
+      and entry.no_notes_ms == edition.volumes[index].no_notes.length
   }
 }
 
-pub spec fn readings_of(book: Edition, index: Int) -> [Reading] {
-  if book.volumes.get(index) is some(volume) { volume.readings } else { [] }
+pub spec fn readings_of(edition: Edition, index: Int) -> [Reading] {
+  if edition.volumes.get(index) is some(volume) { volume.readings } else { [] }
 }
 
 pub spec fn heading_rows(headings: [Heading]) -> [(Text, Text, Int?, Int)] {
@@ -55,24 +55,24 @@ pub spec fn pages_in(readings: [Reading], number: Int) -> [(Text, Text, Int)] {
 }
 
 // Whether it lists every volume, and every heading and page with the volume that has it.
-pub spec fn is_exact(contents: Contents, book: Edition) -> Bool {
-  indexes = range_list(0, book.volumes.size)
-  lists_volumes(contents, book)
+pub spec fn is_exact(contents: Contents, edition: Edition) -> Bool {
+  indexes = range_list(0, edition.volumes.size)
+  lists_volumes(contents, edition)
     and heading_rows(contents.headings)
-      == indexes.flat_map(index => headings_in(readings_of(book, index), index + 1))
+      == indexes.flat_map(index => headings_in(readings_of(edition, index), index + 1))
     and page_rows(contents.pages)
-      == indexes.flat_map(index => pages_in(readings_of(book, index), index + 1))
+      == indexes.flat_map(index => pages_in(readings_of(edition, index), index + 1))
 }
 
-pub fn build(book: Edition, is_complete: Bool) -> Contents {
-  claim result.is_complete == is_complete and is_exact(result, book)
+pub fn build(edition: Edition, is_complete: Bool) -> Contents {
+  claim result.is_complete == is_complete and is_exact(result, edition)
 
-  var contents = Contents { title: book.title, author: book.author, is_complete }
-  for index, volume in book.volumes {
+  var contents = Contents { title: edition.title, author: edition.author, is_complete }
+  for index, volume in edition.volumes {
     invariant heading_rows(contents.headings)
-      == range_list(0, index).flat_map(done => headings_in(readings_of(book, done), done + 1))
+      == range_list(0, index).flat_map(done => headings_in(readings_of(edition, done), done + 1))
     invariant page_rows(contents.pages)
-      == range_list(0, index).flat_map(done => pages_in(readings_of(book, done), done + 1))
+      == range_list(0, index).flat_map(done => pages_in(readings_of(edition, done), done + 1))
 
     number = index + 1
     contents.volumes.push(VolumeEntry {

@@ -2,7 +2,7 @@
 
 import ./book { Level, Sentence }
 import ./daisy_input { Metadata }
-import ./edition { Edition }
+import ./edition { Edition, is_exact }
 import ./playlist { Version }
 import ./recordings { Clip }
 import ./selection { Reading }
@@ -201,26 +201,26 @@ pub spec fn are_numbered(volumes: [Volume]) -> Bool {
 
 // Whether it keeps rules 5 and 8 in NOTES.md. The last part says that the entries are the book's
 // headings, pages and notes, in order, and that each leads to its own sentence's par.
-pub spec fn is_daisy_of(arranged: Daisy, assembled: Edition) -> Bool {
-  arranged.volumes.size == assembled.volumes.size
-    and (every index, volume in arranged.volumes {
-      is_volume_of(volume.smils, assembled.volumes[index])
+pub spec fn is_daisy_of(daisy: Daisy, edition: Edition) -> Bool {
+  daisy.volumes.size == edition.volumes.size
+    and (every index, volume in daisy.volumes {
+      is_volume_of(volume.smils, edition.volumes[index])
     })
-    and are_numbered(arranged.volumes)
-    and jumps(arranged.entries, arranged.volumes) == wanted_jumps(all_pars(arranged.volumes))
+    and are_numbered(daisy.volumes)
+    and jumps(daisy.entries, daisy.volumes) == wanted_jumps(all_pars(daisy.volumes))
 }
 
-// Every sentence of `assembled` has to have its take.
-pub fn build(assembled: Edition, metadata: Metadata) -> Daisy {
-  proved require every volume in assembled.volumes {
-    edition.is_exact(volume.full, volume.readings, :full)
-      and edition.is_exact(volume.no_notes, volume.readings, :no_notes)
+// Every sentence of `edition` has to have its take.
+pub fn build(edition: Edition, metadata: Metadata) -> Daisy {
+  proved require every volume in edition.volumes {
+    is_exact(volume.full, volume.readings, :full)
+      and is_exact(volume.no_notes, volume.readings, :no_notes)
   }
 
-  claim is_daisy_of(result, assembled)
+  claim is_daisy_of(result, edition)
 
   var volumes = List<Volume>(), files_before = 0, ms_before = 0
-  for volume in assembled.volumes {
+  for volume in edition.volumes {
     invariant are_numbered(volumes) and files_before == volumes.sum(done => done.smils.size)
 
     smils = smils_of(pars_of(volume.readings), files_before, ms_before)

@@ -2,7 +2,7 @@
 // a sentence's place instead.
 
 import codec
-import ./daisy { Daisy, Link, Par, Smil, Totals, Volume }
+import ./daisy { Daisy, Link, Par, Smil, Totals, Volume, page_kind }
 import ./output { File }
 import ./time_format { Seconds, clock_time }
 
@@ -122,10 +122,10 @@ fn audio_list(volume: Volume) -> Text {
   names.map(name => "{name}\n").join("")
 }
 
-fn volume_in_set(number: Int, book: Daisy) -> Text { "{number} of {book.volumes.size}" }
+fn volume_in_set(number: Int, daisy: Daisy) -> Text { "{number} of {daisy.volumes.size}" }
 
-fn ncc_metas(book: Daisy, totals: Totals, volume_number: Int) -> List<Text> {
-  metadata = book.metadata
+fn ncc_metas(daisy: Daisy, totals: Totals, volume_number: Int) -> List<Text> {
+  metadata = daisy.metadata
   var metas: List<Text> = [meta("dc:title", metadata.title)]
   if metadata.author is some(author) { metas.push(meta("dc:creator", author)) }
   metas + [
@@ -138,28 +138,28 @@ fn ncc_metas(book: Daisy, totals: Totals, volume_number: Int) -> List<Text> {
     meta("ncc:multimediaType", "audioFullText"),
     meta("ncc:totalTime", meta_time(totals.length)),
     meta("ncc:depth", "{totals.depth}"),
-    meta("ncc:tocItems", "{book.entries.size}"),
+    meta("ncc:tocItems", "{daisy.entries.size}"),
     meta("ncc:pageFront", "{totals.front_pages}"),
     meta("ncc:pageNormal", "{totals.normal_pages}"),
     meta("ncc:pageSpecial", "{totals.special_pages}"),
     meta("ncc:maxPageNormal", totals.max_normal_page),
     meta("ncc:footnotes", "{totals.notes}"),
-    meta("ncc:setInfo", volume_in_set(volume_number, book)),
+    meta("ncc:setInfo", volume_in_set(volume_number, daisy)),
   ]
 }
 
-fn anchor(link: Link, label: Str, book: Daisy, from_volume: Int) -> Text {
-  rel = if link.volume == from_volume { "" } else { " rel=\"{volume_in_set(link.volume, book)}\"" }
+fn anchor(link: Link, label: Str, daisy: Daisy, from_volume: Int) -> Text {
+  rel = if link.volume == from_volume { "" } else { " rel=\"{volume_in_set(link.volume, daisy)}\"" }
   "<a href=\"{smil_file(link.smil)}#{par_id(link.par)}\"{rel}>{escaped(label)}</a>"
 }
 
-fn ncc_html(book: Daisy, totals: Totals, volume_number: Int) -> Text {
+fn ncc_html(daisy: Daisy, totals: Totals, volume_number: Int) -> Text {
   var body = List<Text>(), note_number = 0
-  for at, entry in book.entries {
+  for at, entry in daisy.entries {
     (tag, class, label): (Text, Text?, Text) = match entry.mark {
       // The book starts with a heading, which comes before that sentence's pages.
       :heading(level, text) => ("h{level}", if at == 0 { "title" } else { none }, text)
-      :page(page) => ("span", "page-{daisy.page_kind(page).name}", page)
+      :page(page) => ("span", "page-{page_kind(page).name}", page)
       :note => {
         note_number += 1
         ("span", "noteref", "{note_number}")
@@ -167,29 +167,29 @@ fn ncc_html(book: Daisy, totals: Totals, volume_number: Int) -> Text {
     }
 
     class_attribute = if class is some(name) { " class=\"{name}\"" } else { "" }
-    link = anchor(entry.link, label, book, volume_number)
+    link = anchor(entry.link, label, daisy, volume_number)
     body.push("<{tag} id=\"ncc{at + 1}\"{class_attribute}>{link}</{tag}>")
   }
 
-  xhtml(book.metadata.title, ncc_metas(book, totals, volume_number), body)
+  xhtml(daisy.metadata.title, ncc_metas(daisy, totals, volume_number), body)
 }
 
-pub fn files(book: Daisy) -> List<File> {
-  totals = book.totals()
+pub fn files(daisy: Daisy) -> List<File> {
+  totals = daisy.totals()
   var all = List<File>()
-  for index, volume in book.volumes {
+  for index, volume in daisy.volumes {
     folder = "{output.daisy_prefix}{(index + 1).zero_pad(2)}"
-    all.push(File { name: "{folder}/ncc.html", contents: ncc_html(book, totals, index + 1) })
+    all.push(File { name: "{folder}/ncc.html", contents: ncc_html(daisy, totals, index + 1) })
     all.push(File {
       name: "{folder}/{text_file}",
-      contents: text_html(book.metadata.title, volume),
+      contents: text_html(daisy.metadata.title, volume),
     })
 
     all.push(File { name: "{folder}/audio.txt", contents: audio_list(volume) })
     for smil in volume.smils {
       all.push(File {
         name: "{folder}/{smil_file(smil.number)}",
-        contents: smil_text(smil, book.metadata.identifier),
+        contents: smil_text(smil, daisy.metadata.identifier),
       })
     }
   }

@@ -1,6 +1,6 @@
 // What DAISY needs of the inputs, beyond what the playlists do.
 
-import ./book { Book, Level }
+import ./book { Book, Catalog, Level }
 import ./problems { Problem }
 import ./selection { Reading }
 import ./timing_log { Take }
@@ -14,7 +14,7 @@ pub data Metadata {
   date: Text,
 }
 
-fn missing_lines(catalog: book.Catalog) -> List<Problem> {
+fn missing_lines(catalog: Catalog) -> List<Problem> {
   lines = [
     ("identifier", catalog.identifier),
     ("language", catalog.language),
@@ -27,18 +27,18 @@ fn missing_lines(catalog: book.Catalog) -> List<Problem> {
     .map(((keyword, _)) => Problem { line: none, message: "DAISY needs the book's {keyword}" })
 }
 
-fn misplaced_headings(text: Book) -> List<Problem> {
+fn misplaced_headings(book: Book) -> List<Problem> {
   var found = List<Problem>(), previous: Level? = none
-  for at, sentence in text.sentences {
+  for at, sentence in book.sentences {
     if at == 0 and sentence.role is not :heading(1) {
-      found.push(problems.at(text.line_of(sentence), "DAISY needs the first sentence to be an h1"))
+      found.push(problems.at(book.line_of(sentence), "DAISY needs the first sentence to be an h1"))
     }
 
     :heading(level) = sentence.role else continue
     if previous is some(above) and level > above + 1 {
       found.push(
         problems.at(
-          text.line_of(sentence),
+          book.line_of(sentence),
           "DAISY can't have an h{level} straight after an h{above}",
         )
       )
@@ -51,12 +51,12 @@ fn misplaced_headings(text: Book) -> List<Problem> {
 }
 
 // Fails with all that keeps the book from being written as DAISY.
-pub fn metadata(text: Book) -> Metadata {
-  catalog = text.catalog
-  problems.fail_if_any(missing_lines(catalog) + misplaced_headings(text))
+pub fn metadata(book: Book) -> Metadata {
+  catalog = book.catalog
+  problems.fail_if_any(missing_lines(catalog) + misplaced_headings(book))
   Metadata {
-    title: text.title,
-    author: text.author,
+    title: book.title,
+    author: book.author,
     identifier: catalog.identifier else panic("a missing line was refused above"),
     language: catalog.language else panic("a missing line was refused above"),
     publisher: catalog.publisher else panic("a missing line was refused above"),

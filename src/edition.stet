@@ -34,30 +34,30 @@ pub spec fn is_sound(volume: Volume, limit: Int) -> Bool {
     and is_exact(volume.no_notes, volume.readings, :no_notes)
 }
 
-pub spec fn readings_in(assembled: Edition) -> [Reading] {
-  assembled.volumes.flat_map(volume => volume.readings)
+pub spec fn readings_in(edition: Edition) -> [Reading] {
+  edition.volumes.flat_map(volume => volume.readings)
 }
 
 // Whether someone who plays the volumes in turn hears this book in these takes, as rules 1 to 4 in
 // NOTES.md say.
 pub spec fn is_edition_of(
-  assembled: Edition,
-  text: Book,
+  edition: Edition,
+  book: Book,
   takes: [Take],
   max_pause_ms: Int,
   limit: Int,
 ) -> Bool {
-  readings = readings_in(assembled)
-  full = assembled.volumes.flat_map(volume => playlist.heard(volume.full.clips))
-  no_notes = assembled.volumes.flat_map(volume => playlist.heard(volume.no_notes.clips))
+  readings = readings_in(edition)
+  full = edition.volumes.flat_map(volume => playlist.heard(volume.full.clips))
+  no_notes = edition.volumes.flat_map(volume => playlist.heard(volume.no_notes.clips))
 
-  readings.map(reading => reading.sentence) == text.sentences
+  readings.map(reading => reading.sentence) == book.sentences
     and pauses.are_latest_with_pauses(readings, takes, max_pause_ms)
     and full == playlist.wanted(readings, :full)
     and no_notes == playlist.wanted(readings, :no_notes)
     and full.all_distinct(moment => moment)
     and no_notes.all_distinct(moment => moment)
-    and every volume in assembled.volumes { is_sound(volume, limit) }
+    and every volume in edition.volumes { is_sound(volume, limit) }
 }
 
 fn volume_of(readings: [Reading]) -> Volume {

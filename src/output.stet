@@ -42,19 +42,19 @@ pub spec fn stem(number: Int, version: Version) -> [u8] {
 pub spec fn is_pair(
   played: File,
   navigated: File,
-  book: Edition,
+  edition: Edition,
   index: Size,
   version: Version,
   audio_folder: Str,
 ) -> Bool {
   opaque
 
-  volume = book.volumes.get(index) else return false
+  volume = edition.volumes.get(index) else return false
   list = if version is :full { volume.full } else { volume.no_notes }
   played.name.bytes == stem(index + 1, version) + ".m3u8".bytes
     and (if m3u.text(
       list,
-      volume_title(book.title, index + 1, book.volumes.size),
+      volume_title(edition.title, index + 1, edition.volumes.size),
       audio_folder,
     ) returns written {
       played.contents == written
@@ -66,12 +66,12 @@ pub spec fn is_pair(
     }
 }
 
-fn pair(book: Edition, index: Size, version: Version, audio_folder: Str) -> (File, File) {
-  claim is_pair(result.0, result.1, book, index, version, audio_folder)
+fn pair(edition: Edition, index: Size, version: Version, audio_folder: Str) -> (File, File) {
+  claim is_pair(result.0, result.1, edition, index, version, audio_folder)
 
-  volume = book.volumes[index]
+  volume = edition.volumes[index]
   number = index + 1
-  title = volume_title(book.title, number, book.volumes.size)
+  title = volume_title(edition.title, number, edition.volumes.size)
   list = volume.playlist(version)
   (
     File { name: playlist_file(number, version), contents: m3u.text(list, title, audio_folder) },
@@ -80,35 +80,35 @@ fn pair(book: Edition, index: Size, version: Version, audio_folder: Str) -> (Fil
 }
 
 // Each volume's four files come after the book's two.
-pub spec fn has_volume(all: [File], book: Edition, index: Size, audio_folder: Str) -> Bool {
+pub spec fn has_volume(all: [File], edition: Edition, index: Size, audio_folder: Str) -> Bool {
   at = 2 + 4 * index
   at + 4 <= all.size
-    and is_pair(all[at], all[at + 1], book, index, :full, audio_folder)
-    and is_pair(all[at + 2], all[at + 3], book, index, :no_notes, audio_folder)
+    and is_pair(all[at], all[at + 1], edition, index, :full, audio_folder)
+    and is_pair(all[at + 2], all[at + 3], edition, index, :no_notes, audio_folder)
 }
 
-pub fn files(book: Edition, unrecorded: [to_record.Item], audio_folder: Str) -> List<File> {
-  claim result.size == 2 + 4 * book.volumes.size
+pub fn files(edition: Edition, unrecorded: [to_record.Item], audio_folder: Str) -> List<File> {
+  claim result.size == 2 + 4 * edition.volumes.size
   claim result[0].name == "contents.json" and any listed: Contents {
     json.means(result[0].contents, listed)
       and listed.is_complete == (unrecorded.size == 0)
-      and contents.is_exact(listed, book)
+      and contents.is_exact(listed, edition)
   }
 
   claim result[1].name == "to-record.csv" and result[1].contents == to_record.sheet(unrecorded)
 
-  claim every index in 0..book.volumes.size { has_volume(result, book, index, audio_folder) }
+  claim every index in 0..edition.volumes.size { has_volume(result, edition, index, audio_folder) }
 
   var all: List<File> = [
-    json_file(contents_file, contents.build(book, is_complete: unrecorded.is_empty())),
+    json_file(contents_file, contents.build(edition, is_complete: unrecorded.is_empty())),
     File { name: to_record_file, contents: to_record.sheet(unrecorded) },
   ]
 
-  for index in 0..book.volumes.size {
+  for index in 0..edition.volumes.size {
     invariant all.size == 2 + 4 * index
 
-    (full, full_points) = pair(book, index, :full, audio_folder)
-    (no_notes, no_notes_points) = pair(book, index, :no_notes, audio_folder)
+    (full, full_points) = pair(edition, index, :full, audio_folder)
+    (no_notes, no_notes_points) = pair(edition, index, :no_notes, audio_folder)
     all.append([full, full_points, no_notes, no_notes_points])
   }
 

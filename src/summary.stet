@@ -10,9 +10,9 @@ fn opening(first: Sentence) -> Text {
   if first.role is :heading(_) { first.text } else { "sentence {first.id} (not a heading)" }
 }
 
-pub fn text(assembled: Edition) -> Text {
+pub fn text(edition: Edition) -> Text {
   var rows: List<List<Text>> = [["volume", "full", "no notes", "starts at"]]
-  for index, volume in assembled.volumes {
+  for index, volume in edition.volumes {
     rows.push([
       "{index + 1}",
       clock_time(volume.full.length),
