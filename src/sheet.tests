@@ -91,3 +91,8 @@ test "a header's names may be quoted, with any separator" {
   expect rows(file, ["ms"]) == [Row { line: 2, cells: ["1"] }]
   expect mistakes(() => { _ = rows(file, ["take"]) }) == ["no column is named take"]
 }
+
+test "a header that isn't on one line is refused as that, with any separator" {
+  header = "\"name\" \"ms\" \"remark{each("", "\r\"")}".replace(" ", each(",", ";", "\t", "|"))
+  expect mistakes(() => { _ = rows("{header}\n", ["name", "ms"]) }) == ["1: {not_one_line}"]
+}
