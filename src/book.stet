@@ -4,7 +4,9 @@ import time
 import unicode
 import ./problems { Problem }
 
-pub type Level = Int where 1 <= it <= 6
+pub const deepest_level = 6
+
+pub type Level = Int where 1 <= it <= deepest_level
 
 // A note belongs to the nearest sentence before it that isn't a note.
 pub type Role = heading(Level) | body | note

@@ -1,7 +1,7 @@
 // Divides the book into volumes. The lengths that count are those with notes on, and the version
 // without notes is divided at the same places.
 
-import ./book { Level, Role }
+import ./book { Level, Role, deepest_level }
 import ./playlist
 import ./selection { Reading }
 
@@ -17,17 +17,31 @@ type Break =
   | in_section
   | at_heading(Level)
 
-// How many breaks of each kind a division has, with the worst kind first. Comparing two costs
-// therefore prefers any number of better breaks to a single worse one.
-type Cost = [Int; 14]
+// A count for each level. The deepest comes first, since it's the worst to break at.
+type ByLevel = [Int; deepest_level]
 
-fn Break.index_in_cost(self) -> Int {
-  match self {
-    :after_heading => 0
-    :between_headings(level) => 7 - level
-    :in_section => 7
-    :at_heading(level) => 14 - level
+// How many breaks of each kind a division has, with the worst kind first. Two costs are compared
+// in that order, which prefers any number of better breaks to a single worse one.
+data Cost {
+  after_heading: Int = 0,
+  between_headings: ByLevel = [0; deepest_level],
+  in_section: Int = 0,
+  at_heading: ByLevel = [0; deepest_level],
+}
+
+Cost is Ordered
+
+fn Cost.add(edit self, kind: Break) {
+  match kind {
+    :after_heading => @after_heading += 1
+    :between_headings(level) => @between_headings[deepest_level - level] += 1
+    :in_section => @in_section += 1
+    :at_heading(level) => @at_heading[deepest_level - level] += 1
   }
+}
+
+fn Cost.break_count(self) -> Int {
+  @after_heading + @between_headings.sum() + @in_section + @at_heading.sum()
 }
 
 // Returns none if no volume may break there.
@@ -81,12 +95,12 @@ fn least_costs(kinds: [Break?], times: [Int], limit: Int) -> List<Cost?> {
   }
 
   var costs = List<Cost?>.filled(times.size, none)
-  costs[kinds.size] = [0; 14]
+  costs[kinds.size] = Cost {}
 
   // The places where a volume that starts at `first` could end, farthest first. One is dropped as
   // soon as a nearer one is as cheap, so the farthest is always the cheapest.
   var ends = Deque<(Size, Cost)>()
-  ends.push_back((kinds.size, [0; 14]))
+  ends.push_back((kinds.size, Cost {}))
   for first in reverse 0..kinds.size {
     kind = kinds[first] else continue
     while ends.first() is some((end, _)) and times[end] - times[first] > limit {
@@ -95,7 +109,7 @@ fn least_costs(kinds: [Break?], times: [Int], limit: Int) -> List<Cost?> {
 
     (_, rest) = ends.first() else fail TooLong { position: first }
     var cost = copy rest
-    cost[kind.index_in_cost()] += 1
+    cost.add(kind)
     costs[first] = cost
     while ends.last() is some((_, other)) and other >= cost { _ = ends.pop_back() }
     ends.push_back((first, cost))
@@ -112,7 +126,9 @@ fn best_end(first: Size, costs: [Cost?], times: [Int], limit: Int) -> Size {
   claim first < result < costs.size and costs[result] is not none
   claim times[result] - times[first] <= limit
 
-  volumes_left = (costs[first] else panic("a volume doesn't start with a note")).sum()
+  // The cost counts the break at the start of this volume and of each later one, so it has one for
+  // each volume. Even the book's start counts as a break.
+  volumes_left = (costs[first] else panic("a volume doesn't start with a note")).break_count()
   share = (times[times.size - 1] - times[first]) / volumes_left
 
   var best: (Cost, Int, Size)? = none
