@@ -73,6 +73,7 @@ test "a break between headings of one level is the second worst, and better the 
 
   // A more important heading starts something new.
   expect divided("s:4 s:4 {low}:1 {high}:1 s:4", 10) == "s:4 s:4 {low}:1 | {high}:1 s:4"
+  expect divided("{high}:1 s:3 {low}:1 {high}:1 s:2", 5) == "{high}:1 s:3 {low}:1 | {high}:1 s:2"
 }
 
 test "a sentence keeps its notes, even those that aren't recorded yet" {

@@ -42,6 +42,25 @@ test "bad input names its file and line, and leaves the old output" {
   })
 }
 
+test "mending one mistake shows the next, in the order of the files" {
+  options = "--daisy --volume-length 1ms"
+  log = "{log_header}a,1,r.flac,0,5,approved\nb,1,r.flac,4,9,approved\n"
+  book = "{catalog_lines}h2 a A\ns b B."
+  with_inputs(InputFiles { book, recordings: "recording\n", log }, () => {
+    expect booknav(options) == refused("book.txt:6: DAISY needs the first sentence to be an h1")
+
+    write_file("book.txt", book.replace("h2", "h1"))
+    expect booknav(options) == refused("recordings.csv: no column is named length_ms")
+
+    write_file("recordings.csv", "recording,length_ms\nr.flac,9\n")
+    expect booknav(options) == refused(`log.csv:3: the take of "b" overlaps that of "a", on line 2`)
+
+    write_file("log.csv", log.replace("4,9", "5,9"))
+    expect booknav(options)
+      == refused(`log.csv:2: DAISY plays only .wav, .mp2 and .mp3, not "r.flac"`)
+  })
+}
+
 test "a line separator in the book doesn't hide the sentence after it" {
   (separator, name) = each(("\u{2028}", "U+2028"), ("\u{2029}", "U+2029"), ("\u{85}", "U+0085"))
   book = "title Prov\nh1 h Ett\ns a Hej.{separator}s b Två.\n"
@@ -114,9 +133,17 @@ test "a stray quote hides no retake, however the rows around it look" {
         a,1,r.wav,1000,2000,approved,Eva
         """,
     ),
+    // It opens in a header whose other names are quoted too.
+    (
+      1,
+      """
+        "sentence";"take";"recording";"start_ms";"end_ms";"status";"remark
+        h;1;r.wav;0;1000;approved;"
+        """,
+    ),
   ]
 
-  (line, log) = logs[each(0..4)]
+  (line, log) = logs[each(0..5)]
   recordings = "recording,length_ms\nr.wav,90000\nomtag.wav,9000\n"
   with_inputs(InputFiles { book: "title Prov\nh1 h Ett\ns a Hej.\n", recordings, log }, () => {
     expect booknav() == refused("log.csv:{line}: {not_one_line}")

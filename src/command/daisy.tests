@@ -192,3 +192,16 @@ test "a take with a kept pause still has to be one that DAISY can play" {
     expect booknav("--daisy --keep-pauses 1s") == refused(not_playable(line: 3))
   })
 }
+
+test "a recording that DAISY can't play is named at the first row that approves chosen audio" {
+  takes = """
+    b,1,b.flac,0,2000,rejected
+    b,2,b.flac,0,1500,approved
+    b,3,b.flac,0,2000,approved
+    b,4,b.flac,0,2000,approved
+    """
+
+  with_inputs(short_inputs(short_book, takes), () => {
+    expect booknav("--daisy") == refused(not_playable(line: 5))
+  })
+}

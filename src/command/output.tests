@@ -2,9 +2,11 @@
 
 import server/scenarios { read_file, write_file }
 import ../helpers { log_header }
-import ./machine { booknav, clips_in, draft, example, InputFiles, json_at, with_inputs }
+import ./machine { booknav, clips_in, complete, draft, example, InputFiles, json_at, with_inputs }
 
 with scenarios
+
+const noted_book = "title Prov\nh1 h Ett\ns a Hej.\nnote n En not.\n"
 
 test "writes each volume's playlists" {
   with_inputs(example, () => {
@@ -66,6 +68,24 @@ test "the files name the book, its author and the volume" {
   })
 }
 
+test "a log from a Swedish spreadsheet gives each sentence its latest approved take" {
+  recordings = "recording\tlength_ms\nr.wav\t90000\n"
+  log = """
+    \u{feff}Status;Sentence;Take;Kommentar;Recording;Start_ms;End_ms
+    Approved;a;10;bra, tydligt;r.wav;5000;7500
+    approved;h;1;;r.wav;0;1000
+    ;;;;;;
+    approved;a;9;;r.wav;1000;2000
+    rejected;a;11;;r.wav;8000;9000
+    approved; n ;1;;r.wav;2000;2750
+
+    """
+
+  with_inputs(InputFiles { book: noted_book, recordings, log: log.replace("\n", "\r\n") }, () => {
+    expect booknav() == complete(["     1  0:00:04.250  0:00:03.500  Ett"])
+  })
+}
+
 test "times stay exact in the longest recording that's allowed" {
   book = "title T\ns a A.\npage 2\ns b B."
   recordings = "recording,length_ms\nr,9007199254740991"
@@ -94,5 +114,17 @@ test "a book with a sentence still to record is a draft" {
     expect booknav().exit_code == 0
     expect json_at("out/contents.json", "is_complete") == "true"
     expect read_file("out/to-record.csv") == header
+  })
+}
+
+test "in a draft, a recorded note plays even if its sentence is missing" {
+  log = log_header + """
+    h,1,r.wav,0,1000,approved
+    a,1,r.wav,1000,2000,rejected
+    n,1,r.wav,2000,2750,approved
+    """
+
+  with_inputs(InputFiles { book: noted_book, log }, () => {
+    expect booknav() == draft(["     1  0:00:01.750  0:00:01.000  Ett"])
   })
 }

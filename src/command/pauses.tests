@@ -90,6 +90,19 @@ test "a rejected false start in a short pause isn't heard" {
   })
 }
 
+test "a false start costs a sentence the pause before it, and not the one after" {
+  log = log_header + """
+    h,1,r.wav,0,1000,approved
+    a,1,r.wav,1200,1500,rejected
+    a,2,r.wav,1800,3000,approved
+    b,1,r.wav,3400,4400,approved
+    """
+
+  with_inputs(InputFiles { book: "title Prov\nh1 h Ett\ns a Hej.\ns b Slut.\n", log }, () => {
+    expect booknav("--keep-pauses 1s") == complete(["     1  0:00:03.600  0:00:03.600  Ett"])
+  })
+}
+
 test "a sentence and its note have to fit in a volume with their pauses" {
   with_inputs(paused_inputs(paused_takes), () => {
     expect booknav("--keep-pauses 1s --volume-length 4300ms").exit_code == 0
