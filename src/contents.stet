@@ -3,7 +3,7 @@
 import json { Json }
 import ./edition { Edition }
 import ./navigation
-import ./selection { Reading }
+import ./reading { Reading }
 
 pub data VolumeEntry { number: Int, full_ms: Int, no_notes_ms: Int }
 pub data Heading { label: Text, sentence: Text, level: Int, volume: Int }

@@ -4,8 +4,8 @@ import ./book { Level, Sentence }
 import ./daisy_input { Metadata }
 import ./edition { Edition, is_exact }
 import ./playlist { Version }
+import ./reading { Reading }
 import ./recordings { Clip }
-import ./selection { Reading }
 
 // A sentence with its audio. `has_note` says that the lines of its note come next.
 pub data Par { sentence: Sentence, clip: Clip, has_note: Bool }

@@ -2,7 +2,6 @@
 
 import ./book { Book, Catalog, Level }
 import ./problems { Problem }
-import ./selection { Reading }
 import ./timing_log { Take }
 
 pub data Metadata {
@@ -68,13 +67,14 @@ fn is_playable(recording: Str) -> Bool {
   recording.last_bytes(4).lower_ascii() is ".wav" | ".mp2" | ".mp3"
 }
 
-// Fails if a chosen take is in a recording that DAISY can't play. It names each of those once.
-pub fn check_recordings(readings: [Reading], takes: [Take]) {
+// Fails if a chosen take is in a recording that DAISY can't play. It names each of those once, at
+// the first row that approves chosen audio in it, which may be an earlier take with the same clip.
+pub fn check_recordings(chosen: [Take?], takes: [Take]) {
   var found = List<Problem>(), named = Set<Text>()
   for logged in takes {
     name = logged.clip.recording
-    is_chosen = logged.status is :approved and readings[logged.sentence].clip == logged.clip
-    if is_chosen and not is_playable(name) and not named.has(name) {
+    is_heard = logged.status is :approved and chosen[logged.sentence]?.clip == logged.clip
+    if is_heard and not is_playable(name) and not named.has(name) {
       named.add(name)
       found.push(problems.at(logged.line, "DAISY plays only .wav, .mp2 and .mp3, not \"{name}\""))
     }

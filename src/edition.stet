@@ -3,7 +3,7 @@
 import ./book { Book }
 import ./pauses
 import ./playlist { Playlist, Version }
-import ./selection { Reading }
+import ./reading { Reading, has_unique_ids }
 import ./timing_log { Take }
 import ./volumes
 
@@ -28,7 +28,7 @@ pub spec fn is_exact(list: Playlist, readings: [Reading], version: Version) -> B
 pub spec fn is_sound(volume: Volume, limit: Int) -> Bool {
   volume.readings.size > 0
     and volume.readings[0].sentence.role is not :note
-    and selection.has_unique_ids(volume.readings)
+    and has_unique_ids(volume.readings)
     and volume.full.length <= limit
     and is_exact(volume.full, volume.readings, :full)
     and is_exact(volume.no_notes, volume.readings, :no_notes)
@@ -74,7 +74,7 @@ fn volume_of(readings: [Reading]) -> Volume {
 // `limit` is the longest that a volume may be, in milliseconds.
 pub fn assemble(book: Book, readings: [Reading], limit: Int) -> Edition {
   require readings.size > 0 and not readings[0].sentence.is_note()
-  proved require selection.has_unique_ids(readings)
+  proved require has_unique_ids(readings)
 
   // Every sentence is in exactly one volume, in order.
   claim if succeeds {

@@ -2,8 +2,8 @@
 
 import ./book { Book }
 import ./problems { Problems }
+import ./reading { Reading }
 import ./recordings { Clip }
-import ./selection { Reading }
 import ./timing_log { Take }
 
 pub const log_header = "sentence,take,recording,start_ms,end_ms,status\n"

@@ -147,7 +147,7 @@ fn load(options: Options) -> (Edition, List<to_record.Item>, Daisy?) {
     daisy_input.check_recordings(chosen, takes) catch found { fail bad_input(options.log, found) }
   }
 
-  readings = pauses.keep_short(chosen, takes, options.keep_pauses.ms())
+  readings = pauses.keep_short(text, chosen, takes, options.keep_pauses.ms())
   assembled = edition.assemble(
     text,
     readings,

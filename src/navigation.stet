@@ -2,7 +2,7 @@
 
 import json { Json }
 import ./playlist { Cue, Playlist, Version }
-import ./selection { Reading }
+import ./reading { Reading, has_unique_ids }
 
 pub data Point {
   label: Text,              // a page's number, or else the text of the sentence
@@ -200,7 +200,7 @@ pub proof fn a_point_lands_on_its_own_sentence(
   point: Point,
   at: Size,
 ) {
-  require selection.has_unique_ids(readings)
+  require has_unique_ids(readings)
   require playlist.has_exact_cues(list.cues, list.clips, readings, version)
   require is_exact(found, readings, list, version)
   require found.headings.has(point) or found.pages.has(point) or found.sentences.has(point)

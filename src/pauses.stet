@@ -1,7 +1,9 @@
-// Adds the narrator's short pauses to the ends of the sentences before them.
+// Turns the chosen takes into readings, by adding each short pause to the sentence before it.
 
-import ./recordings { Clip }
-import ./selection { Reading }
+import ./book { Book }
+import ./reading { Reading, has_unique_ids, share_no_audio }
+import ./recordings { Clip, are_apart }
+import ./selection
 import ./timing_log { Take }
 
 // Whether any take in the log, played or not, has some of the recording from `start` to `end`.
@@ -99,7 +101,7 @@ fn marked_audio(takes: [Take]) -> List<Clip> {
 fn is_clear(pause: Clip, marked: [Clip]) -> Bool {
   proved require are_in_order(marked)
 
-  claim result == every clip in marked { selection.are_apart(pause, clip) }
+  claim result == every clip in marked { are_apart(pause, clip) }
 
   started = marked.partition_point(clip => {
     (clip.recording[..], clip.start) < (pause.recording[..], pause.end)
@@ -114,34 +116,42 @@ fn pause_between(own: Clip, next: Clip) -> Clip? {
   Clip { recording: own.recording, start: own.end, end: next.start }
 }
 
-// Lengthens each chosen take by its pause, if that's at most `max_ms`. A pause with any part of a
-// take in it is cut, or a listener would hear a rejected take, or a sentence twice.
-pub fn keep_short(take readings: List<Reading>, takes: [Take], max_ms: Int) -> List<Reading> {
-  proved require selection.share_no_audio(readings)
-  proved require every at, reading in readings {
-    selection.is_latest_approved(reading.clip, at, takes)
+// Returns every sentence with its chosen take, lengthened by its pause if that's at most `max_ms`.
+// A pause with any part of a take in it is cut, or a listener would hear a rejected take, or a
+// sentence twice.
+pub fn keep_short(book: Book, chosen: [Take?], takes: [Take], max_ms: Int) -> List<Reading> {
+  proved require chosen.size == book.sentences.size
+  proved require selection.have_no_overlap(chosen)
+  proved require every at, choice in chosen {
+    selection.is_latest_approved(choice?.clip, at, takes)
   }
 
-  claim result.map(reading => reading.sentence) == (old readings).map(reading => reading.sentence)
+  claim result.map(reading => reading.sentence) == book.sentences
+  claim has_unique_ids(result)
   claim are_latest_with_pauses(result, takes, max_ms)
-  claim if max_ms == 0 { result == old readings }
+  claim if max_ms == 0 {
+    every at, reading in result { reading.clip == chosen[at]?.clip }
+  }
 
   // Nothing is heard twice.
-  claim selection.share_no_audio(result)
+  claim share_no_audio(result)
 
-  // A sentence starts where it did, so no jump lands in a pause, and it gains no millisecond of any
-  // take, so nothing that's rejected, pending or replaced is added.
+  // A sentence starts where its take does, so no jump lands in a pause. It gains no millisecond of
+  // any take, so nothing that's rejected, pending or replaced is added.
   claim every at, reading in result {
     if reading.clip is some(clip) {
-      (old readings)[at].clip is some(own)
-        and clip.start == own.start
-        and every ms in own.end..clip.end {
-          not any logged in takes {
-            logged.clip.recording == clip.recording and logged.clip.start <= ms < logged.clip.end
-          }
+      chosen[at]?.clip is some(own) and clip.start == own.start and every ms in own.end..clip.end {
+        not any logged in takes {
+          logged.clip.recording == clip.recording and logged.clip.start <= ms < logged.clip.end
         }
+      }
     }
   }
+
+  var readings = List.filled_by(chosen.size, at => Reading {
+    sentence: book.sentences[at],
+    clip: chosen[at]?.clip,
+  })
 
   // A run that keeps no pauses needn't sort the log.
   if max_ms == 0 { return readings }

@@ -3,7 +3,7 @@ import ./helpers { parse_inputs }
 // Returns what each of the sentences a, b and c plays.
 fn played(rows: Str, max_ms: Int) -> List<Text> {
   (book, takes) = parse_inputs(rows)
-  keep_short(selection.select(book, takes), takes, max_ms).map(reading => {
+  keep_short(book, selection.select(book, takes), takes, max_ms).map(reading => {
     if reading.clip is some(clip) { "{clip.start}-{clip.end}" } else { "nothing" }
   })
 }

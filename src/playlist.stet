@@ -1,8 +1,8 @@
 // Joins the sentences' clips into a playlist, and finds where each sentence starts in it.
 
 import json { Json }
+import ./reading { Reading, share_no_audio }
 import ./recordings { Clip }
-import ./selection { Reading }
 
 pub table Version | label: Str {
   full            | "full"
@@ -127,7 +127,7 @@ pub proof fn a_jump_plays_the_whole_take(
 
 // No millisecond of any recording is heard twice.
 pub proof fn nothing_is_heard_twice(readings: [Reading], version: Version) {
-  require selection.share_no_audio(readings)
+  require share_no_audio(readings)
 
   claim wanted(readings, version).all_distinct(moment => moment)
 

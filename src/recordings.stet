@@ -11,6 +11,10 @@ pub data Clip { recording: Text, start: Int, end: Int } where 0 <= start < end
 
 pub fn Clip.length(self) -> Int { @end - @start }
 
+pub spec fn are_apart(one: Clip, other: Clip) -> Bool {
+  one.recording != other.recording or one.end <= other.start or other.end <= one.start
+}
+
 pub type Recordings { lengths: Map<Text, Int> }
 
 pub fn Recordings.length_of(self, name: Str) -> Int? { @lengths.get(name) }

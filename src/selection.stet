@@ -1,17 +1,9 @@
 // Chooses the take that each sentence plays.
 
-import ./book { Book, Sentence }
+import ./book { Book }
 import ./problems { Problem }
-import ./recordings { Clip }
+import ./recordings { Clip, are_apart }
 import ./timing_log { Take }
-
-// A sentence and its audio. `clip` is none until the sentence has an approved take. Once
-// `pauses.keep_short` has run, it ends with any pause that's kept.
-pub data Reading { sentence: Sentence, clip: Clip? }
-
-pub spec fn has_unique_ids(readings: [Reading]) -> Bool {
-  readings.all_distinct(reading => reading.sentence.id)
-}
 
 // Whether `clip` is what the sentence at `position` should play.
 pub spec fn is_latest_approved(clip: Clip?, position: Int, takes: [Take]) -> Bool {
@@ -31,7 +23,6 @@ pub spec fn is_latest_approved(clip: Clip?, position: Int, takes: [Take]) -> Boo
   }
 }
 
-// Returns the take for each sentence, by its position in the book.
 fn latest_approved(takes: [Take], sentence_count: Size) -> List<Take?> {
   require takes.all(logged => logged.sentence < sentence_count)
 
@@ -63,16 +54,10 @@ spec fn are_latest_approved(chosen: [Take?], takes: [Take]) -> Bool {
     }
 }
 
-pub spec fn are_apart(one: Clip, other: Clip) -> Bool {
-  one.recording != other.recording or one.end <= other.start or other.end <= one.start
-}
-
-pub spec fn share_no_audio(readings: [Reading]) -> Bool {
-  every at, reading in readings {
+pub spec fn have_no_overlap(chosen: [Take?]) -> Bool {
+  every at, choice in chosen {
     every earlier in 0..at {
-      if reading.clip is some(one) and readings[earlier].clip is some(other) {
-        are_apart(one, other)
-      }
+      if choice is some(one) and chosen[earlier] is some(other) { are_apart(one.clip, other.clip) }
     }
   }
 }
@@ -111,15 +96,15 @@ fn overlaps(book: Book, chosen: [Take]) -> List<Problem> {
   found
 }
 
-// Returns every sentence of the book with its audio. Fails if two chosen takes overlap.
-pub fn select(book: Book, takes: [Take]) -> List<Reading> {
+// Returns each sentence's take, by its position in the book, or none if it has no approved take.
+// Fails if two chosen takes overlap.
+pub fn select(book: Book, takes: [Take]) -> List<Take?> {
   require takes.all(logged => logged.sentence < book.sentences.size)
 
-  claim if succeeds { result.map(reading => reading.sentence) == book.sentences }
-  claim if succeeds { has_unique_ids(result) }
-  claim if succeeds { share_no_audio(result) }
+  claim if succeeds { result.size == book.sentences.size }
+  claim if succeeds { have_no_overlap(result) }
   claim if succeeds {
-    every position, reading in result { is_latest_approved(reading.clip, position, takes) }
+    every position, choice in result { is_latest_approved(choice?.clip, position, takes) }
   }
 
   // Takes that aren't played never get a log refused.
@@ -136,8 +121,5 @@ pub fn select(book: Book, takes: [Take]) -> List<Reading> {
 
   chosen = latest_approved(takes, book.sentences.size)
   problems.fail_if_any(overlaps(book, chosen.filter_map(choice => choice)))
-  List.filled_by(book.sentences.size, position => Reading {
-    sentence: book.sentences[position],
-    clip: chosen[position]?.clip,
-  })
+  chosen
 }

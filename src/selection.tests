@@ -3,8 +3,8 @@ import ./helpers { mistakes, parse_inputs }
 // Returns what each of the sentences a, b and c plays.
 fn played(rows: Str) -> List<Text> {
   (book, takes) = parse_inputs(rows)
-  select(book, takes).map(reading => {
-    if reading.clip is some(clip) { "{clip.recording} {clip.start}" } else { "nothing" }
+  select(book, takes).map(choice => {
+    if choice?.clip is some(clip) { "{clip.recording} {clip.start}" } else { "nothing" }
   })
 }
 

@@ -2,7 +2,7 @@
 
 import csv
 import ./book { Role }
-import ./selection { Reading }
+import ./reading { Reading }
 import ./timing_log { Take }
 
 pub table Reason | words: Str {

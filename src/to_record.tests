@@ -1,9 +1,11 @@
 import ./helpers { parse_inputs }
+import ./pauses
 import ./selection
 
 fn sheet_for(book_file: Str, rows: Str) -> List<Text> {
   (book, takes) = parse_inputs(rows, book_file)
-  sheet(list(selection.select(book, takes), takes)).lines().map(line => "{line}")
+  readings = pauses.keep_short(book, selection.select(book, takes), takes, max_ms: 0)
+  sheet(list(readings, takes)).lines().map(line => "{line}")
 }
 
 test "lists what has no approved take, with where it is and why" {

@@ -3,7 +3,7 @@
 
 import ./book { Level, Role, deepest_level }
 import ./playlist
-import ./selection { Reading }
+import ./reading { Reading }
 
 // The readings from `first` up to but not including `end`.
 pub data Span { first: Size, end: Size }
