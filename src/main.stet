@@ -7,22 +7,19 @@ import error
 import file_trees
 import io
 import system
-import ./book
-import ./daisy { Daisy }
+import ./book { Sentence }
+import ./daisy { is_daisy_of }
 import ./daisy_files
-import ./daisy_input
-import ./edition { Edition }
+import ./edition
+import ./inputs { BadInput }
 import ./out_folder
 import ./output
-import ./pauses
-import ./playlist
-import ./problems { Problems }
+import ./problems
+import ./production { Production }
 import ./recordings
-import ./selection
 import ./summary
 import ./timing_log
 import ./to_record
-import ./volumes
 
 // The only change that a run makes to any file is to replace the output folder.
 claim never uses files except [files.read, out_folder.replace_with]
@@ -67,47 +64,37 @@ const exit_draft: u8 = 1
 const exit_bad_input: u8 = 2
 const exit_not_saved: u8 = 3
 
-// An input can't be used. There's a line to show for each reason.
-type BadInput { lines: List<Text> }
-
-fn bad_input(file: cli.File, found: Problems) -> BadInput {
+fn too_long(sentence: Sentence, options: Options) -> BadInput {
+  counted = if options.keep_pauses > 0s { "any notes and kept pauses" } else { "any notes" }
+  limit = options.volume_length
   BadInput {
-    lines: found.all.map(problem => {
-      place = if problem.line is some(line) { "{file.text()}:{line}" } else { "{file.text()}" }
-      "{place}: {problem.message}"
-    }),
+    lines: ["booknav: \"{sentence.id}\", with {counted}, is longer than a volume of {limit}"],
   }
 }
 
-fn read_input(file: cli.File) -> Text {
-  io.read_text(file.path()) catch e { fail BadInput { lines: [e.unquoted()] } }
+spec fn was_read_from(file: cli.File, contents: Str) -> Bool {
+  any inputs.read_text(from) returned found { identical(from, file) and found == contents }
 }
 
-fn load(options: Options) -> (Edition, List<to_record.Item>, Daisy?) {
-  claim before book.parse(file) {
-    any read_input(from) returned contents { identical(from, options.book) and contents == file }
-  }
-
-  claim before recordings.parse(file) {
-    any read_input(from) returned contents {
-      identical(from, options.recordings) and contents == file
-    }
-  }
-
-  claim before timing_log.parse(file, text, lengths) {
-    (any read_input(from) returned contents { identical(from, options.log) and contents == file })
-      and last book.parse returned parsed
-      and identical(parsed, text)
-      and last recordings.parse returned listed
-      and identical(listed, lengths)
+// Reads the inputs, and works out what to save.
+fn load(options: Options) -> Production {
+  // Each input is parsed from the file that its own operand names.
+  claim before book.parse(file) { was_read_from(options.book, file) }
+  claim before recordings.parse(file) { was_read_from(options.recordings, file) }
+  claim before timing_log.parse(file, given_book, given_recordings) {
+    was_read_from(options.log, file)
+      and last book.parse returned parsed_book
+      and identical(parsed_book, given_book)
+      and last recordings.parse returned parsed_recordings
+      and identical(parsed_recordings, given_recordings)
   }
 
   // It returns the edition of the book and the log that it read, and all that's missing from it.
   claim if succeeds {
-    any timing_log.parse(_, text, _) returned takes {
+    any timing_log.parse(_, book, _) returned takes {
       edition.is_edition_of(
-        result.0,
-        text,
+        result.edition,
+        book,
         takes,
         options.keep_pauses.ms(),
         options.volume_length.ms(),
@@ -116,63 +103,19 @@ fn load(options: Options) -> (Edition, List<to_record.Item>, Daisy?) {
   }
 
   claim if succeeds {
-    to_record.are_the_unrecorded(result.1, edition.readings_in(result.0))
+    to_record.are_the_unrecorded(result.unrecorded, edition.readings_in(result.edition))
   }
 
   // There's DAISY just if it was asked for and the book is complete, and it's of this edition.
   claim if succeeds {
-    (result.2 is not none) == (options.daisy and result.1.size == 0)
-      and if result.2 is some(arranged) { daisy.is_daisy_of(arranged, result.0) }
+    (result.daisy is not none) == (options.daisy and result.unrecorded.size == 0)
+      and if result.daisy is some(daisy) { is_daisy_of(daisy, result.edition) }
   }
 
-  text = book.parse(read_input(options.book)) catch Problems(found) {
-    fail bad_input(options.book, found)
+  inputs = inputs.read_all(options.book, options.recordings, options.log, options.daisy)
+  production.make(inputs, options.keep_pauses.ms(), options.volume_length.ms()) catch long {
+    fail too_long(inputs.book.sentences[long.position], options)
   }
-
-  var metadata: daisy_input.Metadata? = none
-  if options.daisy {
-    metadata = daisy_input.metadata(text) catch found { fail bad_input(options.book, found) }
-  }
-
-  lengths = recordings.parse(read_input(options.recordings)) catch Problems(found) {
-    fail bad_input(options.recordings, found)
-  }
-
-  takes = timing_log.parse(read_input(options.log), text, lengths) catch Problems(found) {
-    fail bad_input(options.log, found)
-  }
-
-  chosen = selection.select(text, takes) catch found { fail bad_input(options.log, found) }
-  if options.daisy {
-    daisy_input.check_recordings(chosen, takes) catch found { fail bad_input(options.log, found) }
-  }
-
-  readings = pauses.keep_short(text, chosen, takes, options.keep_pauses.ms())
-  assembled = edition.assemble(
-    text,
-    readings,
-    options.volume_length.ms(),
-  ) catch volumes.TooLong(long) {
-    id = text.sentences[long.position].id
-    counted = if options.keep_pauses > 0s { "any notes and kept pauses" } else { "any notes" }
-    fail BadInput {
-      lines: [
-        "booknav: \"{id}\", with {counted}, is longer than a volume of {options.volume_length}",
-      ],
-    }
-  }
-
-  // `select` refused any overlap and the pauses add none, so neither version repeats a millisecond.
-  proof playlist.nothing_is_heard_twice(readings, :full)
-  proof playlist.nothing_is_heard_twice(readings, :no_notes)
-  unrecorded = to_record.list(readings, takes)
-  as_daisy: Daisy? = if metadata is some(known) and unrecorded.is_empty() {
-    daisy.build(assembled, known)
-  } else {
-    none
-  }
-
-  (assembled, unrecorded, as_daisy)
 }
 
 fn save(options: Options, files: [output.File]) {
@@ -193,22 +136,22 @@ fn main() -> u8 {
     last cli.read<Options> returned given and identical(given, used)
   }
 
-  claim before output.files(made, missing, audio) {
+  claim before output.files(edition, unrecorded, audio) {
     last load(given) returned loaded
-      and identical(loaded.0, made)
-      and identical(loaded.1, missing)
+      and identical(loaded.edition, edition)
+      and identical(loaded.unrecorded, unrecorded)
       and audio == given.audio
   }
 
-  claim before daisy_files.files(arranged) {
-    last load returned loaded and loaded.2 is some(made) and identical(made, arranged)
+  claim before daisy_files.files(daisy) {
+    last load returned loaded and loaded.daisy is some(made) and identical(made, daisy)
   }
 
   claim before out_folder.replace_with(folder, saved) {
     last load(given) returned loaded
       and folder == given.out.path()
       and last output.files returned made
-      and if loaded.2 is none {
+      and if loaded.daisy is none {
         made == saved
       } else {
         last daisy_files.files returned folders and made + folders == saved
@@ -220,27 +163,28 @@ fn main() -> u8 {
   claim if result <= 1 {
     out_folder.replace_with returned _
       and last load returned loaded
-      and (result == 0) == (loaded.1.size == 0)
+      and (result == 0) == (loaded.unrecorded.size == 0)
   }
 
   options = cli.read<Options>("booknav") catch e { return cli.report(e) }
-  (assembled, unrecorded, as_daisy) = load(options) catch bad {
+  loaded = load(options) catch bad {
     for line in bad.lines { Log.line(system.unquoted_line(line)) }
     return exit_bad_input
   }
 
-  var files = output.files(assembled, unrecorded, options.audio)
-  if as_daisy is some(arranged) { files.append(daisy_files.files(arranged)) }
+  var files = output.files(loaded.edition, loaded.unrecorded, options.audio)
+  if loaded.daisy is some(daisy) { files.append(daisy_files.files(daisy)) }
   save(options, files) catch e {
     return io.report(exit_not_saved, "booknav: can't save {options.out}: {e}")
   }
 
-  Console.print(summary.text(assembled).trim_end())
-  if as_daisy is some(arranged) { Console.print(summary.daisy_line(arranged.totals())) }
-  if unrecorded.is_empty() { return 0 }
+  Console.print(summary.text(loaded.edition).trim_end())
+  if loaded.daisy is some(daisy) { Console.print(summary.daisy_line(daisy.totals())) }
+  if loaded.unrecorded.is_empty() { return 0 }
 
+  left = loaded.unrecorded.size.with_noun("sentence", "sentences")
   io.print_error(
-    "booknav: this is a draft, with {unrecorded.size.with_noun("sentence", "sentences")} still to record (see {output.to_record_file})"
+    "booknav: this is a draft, with {left} still to record (see {output.to_record_file})"
   )
   exit_draft
 }
