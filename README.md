@@ -1,125 +1,128 @@
 # booknav
 
-Combines a book's structure with a narrator's timing marks, and writes a talking book's playlists
-and navigation. It picks each sentence's latest approved take, joins clips that adjoin, and divides
-the book into volumes, which it can also write as DAISY 2.02. It never opens the audio.
+booknav is a command for the producers of talking books. It combines a book's text with the
+narrator's log of when each sentence was read, and writes playlists and navigation files. With
+those, a listener can jump to any heading, page or sentence, and can turn the footnotes off. It
+divides a long book into volumes, and can also write them as DAISY 2.02. It never opens the audio.
 
-Build it with `stet build`, which writes tmp/main. Then try the example:
+## Making a talking book
+A narrator may read a sentence several times, and each attempt is called a *take*. booknav plays
+each sentence's latest approved take, which is the one with the highest number. It does that with a
+playlist of *clips*, each of which is a stretch of one recording. Takes that follow straight on from
+each other are joined into one clip.
 
+The folder example/ has a short book, a list of its recordings and a log of its takes. Run these
+from the project's top, to build the program and divide that book into volumes of at most 20 seconds:
+
+    stet build
     tmp/main example/book.txt example/recordings.csv example/log.csv --out tmp/fyren --volume-length 20s
+
+The program prints each volume's length, with notes and without, and where the volume starts:
 
     volume         full     no notes  starts at
          1  0:00:16.405  0:00:12.025  Överfarten
          2  0:00:12.090  0:00:08.615  Ön
 
-| Option | |
+The folder tmp/fyren now has these files. The example comes with no audio, so there's nothing to hear.
+
+| File | What it holds |
 |-|-|
-| `--out DIR` | The folder to write. It replaces an earlier run's as a whole, and refuses one that holds anything else, or a file that you've edited. |
+| volume-01.full.m3u8, volume-01.no-notes.m3u8 and so on | The playlists, with VLC's `start-time` and `stop-time` for each clip |
+| volume-01.full.json, volume-01.no-notes.json and so on | The places to jump to in each playlist |
+| contents.json | Which volume has each heading and page, the volumes' lengths, and `is_complete` |
+| to-record.csv | The sentences with no approved take, with the reason and where they are in the book |
+| booknav.sha256 | The files' checksums, by which the next run knows what it may replace |
+
+You can run booknav before the recording is finished. While any sentence lacks an approved take, the
+book is a *draft*. Its playlists leave those sentences out, and to-record.csv tells the narrator what
+remains.
+
+| Option | What it sets |
+|-|-|
+| `--out DIR` | The folder to write. A run replaces an earlier run's as a whole, and refuses one that holds anything else, or a file that you've edited. |
 | `--volume-length TIME` | The longest that a volume may be with notes on, such as `80m` or `1h30m`. The default is `10h`. |
 | `--keep-pauses TIME` | The longest pause between two sentences to keep, such as `1500ms`. The default is `0s`, which keeps none. |
 | `--audio PATH` | Where the recordings are, as seen from DIR. The default is `..`, the folder that holds DIR. |
-| `--daisy` | Also writes a DAISY 2.02 folder for each volume, unless the book is a draft. |
+| `--daisy` | Whether to write a DAISY folder for each volume too. A draft gets none. |
 
-It exits with 0 for a complete book, 1 for a draft that has sentences still to record, 2 for a
-mistake in an input or an option, and 3 if the output can't be saved. If the book is saved but the
-table can't be printed, it may exit with 101, or with 141 for a closed pipe.
+The command exits with 0 for a complete book, 1 for a draft, 2 for a mistake in an input or an
+option, and 3 if the output can't be saved.
 
-## The inputs
-All three are UTF-8. **The book** has one item on each line. The word after `h1` to `h6`, `s` or
-`note` is an id of your choice, which the log refers to. A line that starts with `#` is a comment.
-No line, even a comment, may have one of the invisible line breaks U+2028, U+2029 and U+0085.
+## Writing the inputs
+All three files are UTF-8. **The book** has one item on each line, and a line that starts with `#` is
+a comment.
 
     title Fyren på Måsskär
     author Karin Exempel
-    identifier C90001
-    language sv
-    publisher Exempelbiblioteket
-    date 2026-11-30
     page 5
     h1 k1 Överfarten
     s k1-2 Vi hade två distansminuter kvar när dimman kom.
     note n1 En distansminut är 1 852 meter.
 
-The author is optional, and only `--daisy` needs the four lines after it. A note follows the sentence
-or heading that it belongs to, with a `note` line for each of its own sentences. A page lands on the
-next heading or sentence that isn't a note.
+A heading starts with `h1` to `h6`, a sentence with `s`, and each sentence of a footnote with `note`.
+All of those count as sentences, and the next word is an id of your choice, which the log refers to.
+A note follows the sentence or heading that it belongs to. A page starts at the next sentence that
+isn't a note. The author is optional.
 
-**The recordings** and **the log** are CSV, with commas or semicolons, and may have other columns
-too. Times are whole milliseconds, and a status is `approved`, `pending` or `rejected`.
-A recording's name has `/` after each folder, even on Windows, and one with a backslash is refused.
-
-**A row has to be on one line.** A cell with a line break is refused in any column, and in the
-header, since a stray quote could hide a retake in it. So a remark of several lines is refused too.
+**The recordings** are listed with their lengths. A name has `/` after each folder, even on Windows.
 
     recording,length_ms
     dag1.wav,40000
 
+**The log** has a row for each take, whose status is `approved`, `pending` or `rejected`.
+
     sentence,take,recording,start_ms,end_ms,status
     k1,1,dag1.wav,500,2300,approved
 
-## The output
-| File | |
-|-|-|
-| volume-01.full.m3u8, volume-01.no-notes.m3u8 | The playlists, with VLC's `start-time` and `stop-time` for each clip |
-| volume-01.full.json, volume-01.no-notes.json | Each playlist's navigation points: `headings`, `pages` and `sentences` |
-| contents.json | Which volume has each heading and page, the volumes' lengths, and `is_complete` |
-| to-record.csv | The sentences with no approved take, with the reason and where they are in the book |
-| daisy-01/ | With `--daisy`, the volume as DAISY 2.02 |
-| booknav.sha256 | The files' checksums, by which the next run knows what it may replace |
+Those two are CSV, with commas or semicolons, and may have other columns too. Times are whole
+milliseconds. Each row has to be on one line, so a remark of several lines is refused.
 
-This is the point for page 6 with notes off. It's 9,520 ms into the playlist, which is in its second
-clip, at 14,400 ms in that clip's recording.
+## Navigation
+A navigation file has a *point* for each of its volume's `headings`, `pages` and `sentences`. This is
+the example's point for page 6 with notes off. The page starts 9,520 ms into the playlist, which is
+in its second clip, at 14,400 ms in that clip's recording.
 
     {"label": "6", "sentence": "k1-3", "start": {"playlist_ms": 9520, "clip_index": 1, "recording_ms": 14400}}
 
 A heading also has its `level`. A note has `skip_to_ms`, the place in the playlist where the text
 goes on. In a draft, a point whose sentence isn't recorded has no `start`.
 
-Volumes break at the most important headings that will do, even if that takes more volumes. Among
-equally good breaks, each volume ends at the one that's nearest to an even share of what's left. A
-section is split between two sentences only if it's too long for a volume, counting any headings
-just above it.
-
-Two headings of one level with nothing but notes between them, such as "Kapitel 2" and "Ön", are
-kept together, even if that splits a section. The only break that's worse than parting them is one
-between a heading and its own first sentence or subheading. If such a pair has to part, it's at the
-most important level that will do. Any number of better breaks is preferred to one worse break.
+## Volumes
+Volumes break at the most important headings that will do, even if that takes more volumes. A
+heading is kept with what follows it if at all possible, and a sentence always stays with its notes.
+NOTES.md has the exact ranking of breaks, along with the program's other fine points.
 
 ## Pauses
-If the log marks only the speech, `--keep-pauses` lets the narrator breathe. A sentence has a pause
-when the book's next sentence has its chosen take later in the same recording. The pause runs from
-the one take's end to the other's start. Headings and note lines count as sentences here.
+If the log marks only the speech, `--keep-pauses` lets the narrator breathe. A pause is the gap
+between a sentence's take and the next sentence's, when that comes later in the same recording. A
+kept pause is played as the end of the sentence before it.
 
-- A pause of at most TIME is kept, and a longer one is cut out whole.
-- **A pause is also cut out whole if any take in the log reaches into it,** such as a rejected false
-  start or another sentence. Whatever the log leaves out is taken for silence, so log false starts.
-- A kept pause becomes the end of the sentence before it, in the playlists, in DAISY and in every
-  length. So a volume's last sentence keeps its pause, and a jump never lands in one.
-- With notes off, a note line's pause goes with it, and the pause just before the note stays.
+A pause is cut out whole if it's longer than TIME, or if any take in the log reaches into it.
+Whatever the log leaves out is taken for silence, so **log false starts as rejected takes.**
 
 ## DAISY
-With `--daisy`, the book has to start with an h1, no heading may be over one level deeper than the
-previous one, and every chosen take has to be in a .wav, .mp2 or .mp3. A line follows the table:
+DAISY is the format that talking book players read. With `--daisy`, the book needs four more lines:
+
+    identifier C90001
+    language sv
+    publisher Exempelbiblioteket
+    date 2026-11-30
+
+It also has to start with an h1, no heading may be over one level deeper than the previous one, and
+every take that's played has to be in a .wav, .mp2 or .mp3. For the example, this follows the table:
 
     DAISY 2.02: SMIL files 3, headings 3, pages 3 (front 0, normal 3, special 0), notes 2
 
-| In daisy-01 and so on | |
+| In daisy-01 and so on | What it holds |
 |-|-|
-| ncc.html | The whole book's headings, pages and notes. A link to another volume names it, as in `rel="2 of 3"` |
+| ncc.html | Links to the whole book's headings, pages and notes |
 | text.html | The volume's sentences |
-| 0001.smil and so on | Each sentence's take, with notes that a player can skip. A file starts at each heading and each volume's start |
+| 0001.smil and so on | Where each sentence's audio is, with notes that a player can skip |
 | audio.txt | The recordings that the volume plays |
 
 To make a disc, copy the folder's files onto it, and beside them the recordings in audio.txt, under
 the paths given there. `--audio` has no effect on those. Don't gather them in the DAISY folder
 itself, since the next run refuses a folder that holds anything edited or added.
-
-**An old player may not follow an escaped name.** DAISY refers to a recording by a URL, so
-`dag 1/ö.wav` is written `dag%201/%C3%B6.wav`. A path that has only a to z, A to Z, digits and
-`-._~/` is written as it is.
-
-A page is normal if it's digits with no leading 0, a front page if it has only the letters ivxlcdm,
-and otherwise special. A sentence's note lines make one note, whose link goes to that sentence.
 
 ## Known limits
 - An approved take may cover a rejected one, as after a mistyped end. The rejected one is then heard.
@@ -129,6 +132,8 @@ and otherwise special. A sentence's note lines make one note, whose link goes to
 - The invisible line breaks U+2028, U+2029 and U+0085 are plain text in a CSV cell. Inside quotes,
   what follows one is part of that cell, even if an editor shows it as a row.
 - A note line just after a `page` line is listed to record under the page before.
+- DAISY refers to a recording by a URL, so `dag 1/ö.wav` is written `dag%201/%C3%B6.wav`, which an
+  old player may not follow. A path of only a to z, A to Z, digits and `-._~/` is written as it is.
 - A long here-string that's given as /dev/fd/N exits with 3. A pipe or /dev/stdin works.
 - **Don't add or edit a file in the output folder during a run.** A change that comes after the run's
   last check, and before it replaces the folder, is lost.
@@ -137,9 +142,9 @@ and otherwise special. A sentence's note lines make one note, whose link goes to
 - After a disk error at the very end, a run can exit with 3 although the folder is all new.
 
 ## What's proved, and what's tested
-These are proved of every run that saves a book. They cover what the command works out from the
-sentences, rows and options that it has read. Apart from the first point, reading those is only
-tested, as is writing the M3U, CSV and XML text.
+`stet prove` proves the points below for every run that saves a book. They cover what the command
+works out from the sentences, rows and options that it has read. Apart from the first point, reading
+those is only tested, as is writing the M3U, CSV and XML text.
 - No quote hides a row of the log. Each line below the header is read as a whole row by itself, and
   is left out only if all its cells are blank. A line ends with LF or CR LF.
 - No two sentences have the same id. Each row of the log becomes a take of the sentence that it
@@ -179,7 +184,7 @@ It's also proved that a run changes files only by replacing the output folder. I
 the folder was missing, or each file in it and in its DAISY folders had the checksum that an earlier
 run recorded for it. Computing the checksums, and writing and reading that record, is only tested.
 
-The rest is only tested:
+The rest is only tested, by `stet test --scripts`:
 - Reading the options and the book's lines, which includes finding the sentence that each page
   starts on, and that valid input is accepted, with no panic.
 - Reading the recordings' names and lengths, finding a CSV file's separator and columns, and
@@ -196,3 +201,11 @@ The rest is only tested:
   with its notes and kept pauses. Both are compared with every possible division of small books.
 - That an output folder which holds an input is refused, and that a crash or a second run leaves the
   folder all old or all new.
+
+## Finding your way in the code
+Start at src/main.stet, which takes a run through four steps. inputs.stet reads the three files and
+chooses the takes. production.stet adds the pauses and makes the volumes. output.stet and
+daisy_files.stet turn those into files, and out_folder.stet saves them.
+
+A module's tests are beside it. Those in src/command/ run the whole command on a simulated machine,
+and the scripts in test/ run the built program.
