@@ -55,8 +55,10 @@ There are none. The limits that the owner accepts are under "Known limits" in RE
 ### Volumes
 - Both versions break into volumes at the same places.
 - Any number of better breaks is preferred to one worse break. From best to worst, a break is:
-  1. before a heading, and the more important the better, even straight after a less important one;
-  2. between two sentences of a section;
+  1. before a heading that follows a sentence or a less important heading, and the more important the
+     better;
+  2. between two sentences of a section, which is therefore split only if it's too long for a volume,
+     counting any headings just above it;
   3. between two headings of one level with nothing but notes between them, such as "Kapitel 2" and
      "Ön", and again the more important the better;
   4. between a heading and its own first sentence or subheading.
